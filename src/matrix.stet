@@ -1,0 +1,76 @@
+// A test matrix: its axes, and the jobs that crossing them gives.
+
+pub data Axis { name: Text, values: List<Text> }
+
+// For each axis in turn, the position of one of its values.
+pub type Job = List<Int>
+
+pub type Matrix { pub readonly axes: List<Axis>, pub readonly jobs: List<Job> }
+  // The jobs are the full product, and each is there once.
+  claim every job: Job { @jobs.has(job) == is_job(@axes, job) }
+  claim has_no_repeats(@jobs)
+
+pub spec fn is_job(axes: [Axis], job: [Int]) -> Bool {
+  job.size == axes.size and every at in 0..axes.size { 0 <= job[at] < axes[at].values.size }
+}
+
+pub spec fn has_no_repeats(jobs: [Job]) -> Bool {
+  every later in 0..jobs.size {
+    every earlier in 0..later { jobs[earlier] != jobs[later] }
+  }
+}
+
+// The last axis changes fastest in the list of jobs.
+pub fn Matrix.new(take axes: List<Axis>) -> Matrix {
+  claim result.axes == old axes
+
+  var jobs: List<Job> = [[]]
+  for at, axis in axes {
+    invariant every job in jobs { is_job(axes[..at], job) }
+    invariant every job: Job {
+      if is_job(axes[..at], job) { jobs.has(job) }
+    }
+
+    invariant has_no_repeats(jobs)
+
+    spec shorter = jobs
+    jobs = crossed(jobs, axis.values.size)
+    prove every job: Job {
+      if is_job(axes[..at + 1], job) { jobs.has(job) }
+    } by {
+      prove is_job(axes[..at], job[..at])
+      prove extends(job, shorter, axis.values.size)
+    }
+  }
+
+  Matrix { axes, jobs }
+}
+
+// Whether `job` is one of the shorter jobs, followed by a value of one more axis.
+spec fn extends(job: [Int], shorter: [Job], value_count: Int) -> Bool {
+  job.size > 0 and shorter.has(job[..job.size - 1]) and 0 <= job[job.size - 1] < value_count
+}
+
+// Extends each job with each value of one more axis.
+fn crossed(jobs: [Job], value_count: Size) -> List<Job> {
+  claim every job: Job { result.has(job) == extends(job, jobs, value_count) }
+  claim if has_no_repeats(jobs) { has_no_repeats(result) }
+
+  var longer = List<Job>()
+  for at, job in jobs {
+    invariant every made: Job { longer.has(made) == extends(made, jobs[..at], value_count) }
+    invariant if has_no_repeats(jobs) { has_no_repeats(longer) }
+
+    for value in 0..value_count {
+      invariant every made: Job {
+        longer.has(made) == (extends(made, jobs[..at], value_count) or extends(made, [job], value))
+      }
+
+      invariant if has_no_repeats(jobs) { has_no_repeats(longer) }
+
+      longer.push(job + [value])
+    }
+  }
+
+  longer
+}
