@@ -1,0 +1,56 @@
+// Exclusion rules, and what they do to a matrix.
+import ./matrix { Job, Matrix, has_no_repeats, is_job }
+
+// Asks for one value on one axis. Both are positions in the matrix's lists.
+pub data Condition { axis: Size, value: Size }
+
+// A rule matches the jobs that meet all of its conditions.
+pub type Rule = List<Condition>
+
+pub spec fn meets_all(job: [Int], rule: [Condition]) -> Bool {
+  every condition in rule {
+    condition.axis < job.size and job[condition.axis] == condition.value
+  }
+}
+
+pub spec fn is_excluded(job: [Int], rules: [Rule]) -> Bool {
+  any rule in rules { meets_all(job, rule) }
+}
+
+fn matches(rule: [Condition], job: [Int]) -> Bool {
+  claim result == meets_all(job, rule)
+
+  rule.all(condition => job.get(condition.axis) == condition.value)
+}
+
+// Both lists are in the matrix's order.
+pub data Selection { remaining: List<Job>, removed: List<Job> }
+
+pub fn select_jobs(matrix: Matrix, rules: [Rule]) -> Selection {
+  claim every job: Job {
+    result.remaining.has(job) == (is_job(matrix.axes, job) and not is_excluded(job, rules))
+  }
+
+  claim every job: Job {
+    result.removed.has(job) == (is_job(matrix.axes, job) and is_excluded(job, rules))
+  }
+
+  claim has_no_repeats(result.remaining) and has_no_repeats(result.removed)
+
+  var remaining = List<Job>(), removed = List<Job>()
+  for at, job in matrix.jobs {
+    invariant every done: Job {
+      remaining.has(done) == (matrix.jobs[..at].has(done) and not is_excluded(done, rules))
+    }
+
+    invariant every done: Job {
+      removed.has(done) == (matrix.jobs[..at].has(done) and is_excluded(done, rules))
+    }
+
+    invariant has_no_repeats(remaining) and has_no_repeats(removed)
+
+    if rules.any(rule => matches(rule, job)) { removed.push(job) } else { remaining.push(job) }
+  }
+
+  Selection { remaining, removed }
+}

@@ -1,0 +1,27 @@
+import ./matrix { Axis }
+
+const linux = Condition { axis: 0, value: 0 }
+const windows = Condition { axis: 0, value: 1 }
+const x64 = Condition { axis: 1, value: 0 }
+const arm64 = Condition { axis: 1, value: 1 }
+
+fn two_by_two() -> Matrix {
+  Matrix.new([
+    Axis { name: "os", values: ["linux", "windows"] },
+    Axis { name: "arch", values: ["x64", "arm64"] },
+  ])
+}
+
+test "with no rules, every job remains" {
+  expect select_jobs(two_by_two(), []) == Selection { remaining: two_by_two().jobs, removed: [] }
+}
+
+test "a rule removes the jobs that meet all of its conditions" {
+  expect select_jobs(two_by_two(), [[windows, arm64]])
+    == Selection { remaining: [[0, 0], [0, 1], [1, 0]], removed: [[1, 1]] }
+}
+
+test "a job that two rules match is removed once" {
+  expect select_jobs(two_by_two(), [[linux], [x64]])
+    == Selection { remaining: [[1, 1]], removed: [[0, 0], [0, 1], [1, 0]] }
+}
