@@ -25,3 +25,31 @@ test "a job that two rules match is removed once" {
   expect select_jobs(two_by_two(), [[linux], [x64]])
     == Selection { remaining: [[1, 1]], removed: [[0, 0], [0, 1], [1, 0]] }
 }
+
+test "a rule that asks for two values of one axis is dead, and not also covered" {
+  expect judge(two_by_two(), [[linux], [linux, windows]]) == [:kept, :dead]
+}
+
+test "every rule is dead if an axis has no values" {
+  empty = Matrix.new([Axis { name: "os", values: ["linux"] }, Axis { name: "gpu", values: [] }])
+  expect judge(empty, [[linux], [linux]]) == [:dead, :dead]
+}
+
+test "a broader rule covers a narrower one, whichever comes first" {
+  expect judge(two_by_two(), [[windows], [arm64, windows]]) == [:kept, :covered(0)]
+  expect judge(two_by_two(), [[arm64, windows], [windows]]) == [:covered(1), :kept]
+}
+
+test "of rules with the same conditions, the first is kept" {
+  expect judge(two_by_two(), [[linux, x64], [x64, linux], [x64, x64, linux]])
+    == [:kept, :covered(0), :covered(0)]
+}
+
+test "the rule that's named as a cover isn't covered itself" {
+  expect judge(two_by_two(), [[linux, x64], [linux, x64], [x64]])
+    == [:covered(2), :covered(2), :kept]
+}
+
+test "a rule that only several others make redundant together isn't covered" {
+  expect judge(two_by_two(), [[linux], [linux, x64], [linux, arm64]])[0] == :kept
+}
