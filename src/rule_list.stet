@@ -1,0 +1,78 @@
+// Turns the lines of an exclusion list into rules, or rejects them.
+import ./exclusions { Condition, Rule }
+import ./matrix { Axis }
+import ./syntax { Term, terms_of }
+
+// For each rule, `places` has the position of its line. Blank lines and comments have no rule.
+pub data RuleList { rules: List<Rule>, places: List<Size> } where rules.size == places.size
+
+// An unknown value holds the axis that lacks it.
+pub type Fault = malformed | unknown_axis(Text) | unknown_value(Axis, Text)
+
+pub data Problem { place: Size, fault: Fault }
+
+// Has the first fault of each bad line.
+pub data Rejected { problems: List<Problem> }
+
+pub spec fn is_known(axes: [Axis], term: Term) -> Bool {
+  any axis in axes {
+    axis.name == term.axis and term.value is some(value) and axis.values.has(value)
+  }
+}
+
+spec fn stands_for(condition: Condition, axes: [Axis], term: Term) -> Bool {
+  axes.get(condition.axis) is some(axis)
+    and axis.name == term.axis
+    and axis.values.get(condition.value) is some(value)
+    and term.value == value
+}
+
+fn condition_for(axes: [Axis], term: Term) -> Condition {
+  claim if succeeds { is_known(axes, term) and stands_for(result, axes, term) }
+
+  some(wanted) = term.value else fail Fault.malformed
+  axis = axes.find_where(each => each.name == term.axis) else fail Fault.unknown_axis(term.axis)
+  value = axes[axis].values.find(wanted) else fail Fault.unknown_value(axes[axis], wanted)
+  Condition { axis, value }
+}
+
+fn rule_for(axes: [Axis], terms: [Term]) -> Rule {
+  claim if succeeds {
+    result.size == terms.size
+      and every at, term in terms { is_known(axes, term) and stands_for(result[at], axes, term) }
+  }
+
+  var rule = List<Condition>()
+  for term in terms { rule.push(condition_for(axes, term)) }
+  rule
+}
+
+pub fn read(axes: [Axis], lines: [Text]) -> RuleList {
+  claim if succeeds {
+    every line in lines {
+      every term in terms_of(line) { is_known(axes, term) }
+    }
+  }
+
+  var rules = List<Rule>(), places = List<Size>(), problems = List<Problem>()
+  for place, line in lines {
+    invariant if problems.is_empty() {
+      every done in lines[..place] {
+        every term in terms_of(done) { is_known(axes, term) }
+      }
+    }
+
+    terms = terms_of(line)
+    if terms.is_empty() { continue }
+    rule = rule_for(axes, terms) catch fault {
+      problems.push(Problem { place, fault })
+      continue
+    }
+
+    rules.push(rule)
+    places.push(place)
+  }
+
+  if not problems.is_empty() { fail Rejected { problems } }
+  RuleList { rules, places }
+}

@@ -1,0 +1,32 @@
+const os = Axis { name: "os", values: ["linux", "macos"] }
+const node = Axis { name: "node", values: ["20", "22"] }
+
+test "each rule remembers its line" {
+  list = read([os, node], ["# old", "node=20, os=macos", "", "os=linux"])
+  expect list.places == [1, 3]
+  expect list.rules[0] == [Condition { axis: 1, value: 0 }, Condition { axis: 0, value: 1 }]
+  expect list.rules[1] == [Condition { axis: 0, value: 0 }]
+}
+
+fn problems_in(lines: [Text]) -> List<Problem> {
+  _ = read([os, node], lines) catch rejected { return rejected.problems }
+  []
+}
+
+test "every bad line is rejected, with its reason" {
+  expect problems_in(["cpu=arm", "os=linux", "os=linux, node=18", "linux"]) == [
+    Problem { place: 0, fault: :unknown_axis("cpu") },
+    Problem { place: 2, fault: :unknown_value(node, "18") },
+    Problem { place: 3, fault: :malformed },
+  ]
+}
+
+test "a value has to be spelled as its own axis has it" {
+  value = each("20", "Linux", "", "linux node=20")
+  expect problems_in(["os={value}"]) == [Problem { place: 0, fault: :unknown_value(os, value) }]
+}
+
+// A rule with no conditions would remove every job.
+test "a stray comma isn't a rule" {
+  expect problems_in([each(",", "os=linux,")]) == [Problem { place: 0, fault: :malformed }]
+}
