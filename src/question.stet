@@ -1,0 +1,49 @@
+// Asks the maintainer what to do after a report.
+import io
+import screen_io
+import system
+import terminal
+import extra/prompt
+
+pub table Choice | label: Str {
+  accept         | "Accept and save"
+  edit_again     | "Edit again"
+  quit           | "Quit without saving"
+}
+
+// Esc, Ctrl-C and the end of the input all mean quit.
+pub fn ask(choices: [Choice]) -> Choice {
+  claim if succeeds { result is :quit or choices.has(result) }
+
+  picked = from_menu(choices) catch e {
+    match e {
+      terminal.NoTerminal(_) => from_plain_lines(choices)
+      screen_io.Interrupted(_) => none
+      system.FsError(reason) => fail io.Error { path: "the terminal", reason }
+    }
+  }
+
+  if picked is some(at) { choices[at] } else { :quit }
+}
+
+fn from_menu(choices: [Choice]) -> Size? {
+  var menu = prompt.Menu.new("What next?", choices.map(choice => copy choice.label))
+  terminal.prompt(screen => with screen_io.ScreenIo = screen { menu.select() })
+}
+
+// For a pipe or a dumb terminal. There's no default, so that a stray Enter can't accept.
+fn from_plain_lines(choices: [Choice]) -> Size? {
+  hints = choices.map(choice => "[{choice.label[..1].lower_ascii()}] {choice.label}")
+  loop {
+    io.print_error("What next? {hints.join("  ")}")
+    line = try io.read_stdin_line(system.no_limit)
+    answer = line.utf8_lossy().trim().lower_ascii()
+    if choices.find_where(choice => choice.is_named(answer)) is some(at) { return at }
+  }
+}
+
+// A choice goes by its label's first letter or first word.
+fn Choice.is_named(self, answer: Str) -> Bool {
+  word = @label.cut(' ').0.lower_ascii()
+  answer == word or answer == word[..1]
+}
