@@ -1,4 +1,5 @@
 import cli
+import file_changes
 import io
 import system
 import ./exclusions
@@ -6,16 +7,16 @@ import ./matrix { Matrix }
 import ./matrix_file { MatrixFile }
 import ./report { Listing }
 import ./rule_list
+import ./session
 import ./syntax
 
-// Prints the jobs that a test matrix's exclusions leave.
-data Options { file: cli.File }
+// Opens a test matrix's exclusions in your editor, reports on them, and saves them if you accept.
+data Options {
+  file: cli.File,
+  jobs: Bool,  // print the jobs that remain, and edit nothing
+}
 
 Options is cli.Cli { file as "FILE" }
-
-fn print_lines(lines: [Text]) {
-  io.with_stdout(add => for line in lines { add("{line}\n") })
-}
 
 fn print_jobs(file: MatrixFile) -> u8 {
   list = rule_list.read(file.axes, file.exclusions) catch rejected {
@@ -25,12 +26,22 @@ fn print_jobs(file: MatrixFile) -> u8 {
   }
 
   selection = exclusions.select_jobs(Matrix.new(file.axes), list.rules)
-  print_lines(selection.remaining.map(job => syntax.job_line(file.axes, job)))
+  session.print_lines(selection.remaining.map(job => syntax.job_line(file.axes, job)))
   0
 }
 
 fn run(options: Options) -> u8 {
-  print_jobs(matrix_file.parse(io.read_text(options.file.path())))
+  path = options.file.path()
+  snapshot = file_changes.snapshot(path)
+  some(bytes) = snapshot.bytes else fail io.error(path, :missing)
+  file = matrix_file.parse(bytes.utf8() else fail io.error(path, :not_utf8))
+  if options.jobs { return print_jobs(file) }
+
+  match session.run(path, snapshot, file) {
+    :saved => io.report(0, "Saved.")
+    :unchanged => io.report(0, "There were no changes to save.")
+    :not_accepted => io.report(1, "Nothing was saved.")
+  }
 }
 
 fn main() -> u8 {
@@ -39,6 +50,7 @@ fn main() -> u8 {
     message = match e {
       io.Error(error) => "{error}"
       matrix_file.FormatError(error) => error.message()
+      session.EditorError(error) => error.message()
     }
 
     io.report(2, "exclusions: {system.unquoted_line(message)}")

@@ -3,7 +3,7 @@
 set -eu
 
 printf 'os: linux, macos\narch: x64, arm64\n[exclude]\nos=macos\n' > matrix
-"$PROGRAM" matrix > out
+"$PROGRAM" --jobs matrix > out
 printf 'os=linux, arch=x64\nos=linux, arch=arm64\n' | diff - out
 
 "$PROGRAM" --help | grep -q usage

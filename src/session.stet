@@ -1,0 +1,85 @@
+// The rounds of editing, reporting and asking that end in a save, or in none.
+import exec
+import file_changes { Snapshot }
+import io
+import user
+import ./draft
+import ./matrix { Matrix }
+import ./matrix_file { MatrixFile }
+import ./question { Choice }
+import ./report { Listing }
+import ./rule_list
+
+pub type Outcome = saved | unchanged | not_accepted
+
+pub type EditorError = not_set | failed(exec.ExitStatus) | draft_left(Path, exec.ExitStatus)
+
+pub fn EditorError.message(self) -> Text {
+  match self {
+    :not_set => "set VISUAL or EDITOR to your editor"
+    :failed(status) => "the editor {ending(status)}"
+    :draft_left(path, status) => "the editor {ending(status)}, and what it saved is in {path}"
+  }
+}
+
+fn ending(status: exec.ExitStatus) -> Text {
+  match status {
+    :exited(code) => "exited with code {code}"
+    :killed(signal) => "was killed by signal {signal}"
+    else => "couldn't run ({status})"
+  }
+}
+
+// `snapshot` has the bytes that `file` was read from.
+pub fn run(path: Path, snapshot: Snapshot, file: MatrixFile) -> Outcome {
+  // This comes before any editing, so that a matrix too large for memory costs nobody their work.
+  matrix = Matrix.new(file.axes)
+
+  var lines = copy file.exclusions, findings = List<Text>()
+  loop {
+    lines = open_editor(draft.compose(matrix.axes, lines, findings))
+    match review_and_ask(matrix, lines, edit findings) {
+      :accept => break
+      :edit_again => {}
+      :quit => return :not_accepted
+    }
+  }
+
+  if lines == file.exclusions { return :unchanged }
+  save(path, snapshot, file, lines)
+  :saved
+}
+
+// Returns the exclusions as the maintainer left them.
+fn open_editor(text: Str) -> List<Text> {
+  match user.any_editor(text, io.temp_folder(), ".conf") {
+    :saved(edited) => draft.exclusions_in(edited)
+    :no_editor => fail EditorError.not_set
+    :failed(status) => fail EditorError.failed(status)
+    :draft_left(path, status) => fail EditorError.draft_left(path, status)
+  }
+}
+
+// Leaves in `findings` what the editor should show if it's reopened.
+fn review_and_ask(matrix: Matrix, lines: [Text], edit findings: List<Text>) -> Choice {
+  listing = Listing { lines, first_line: draft.first_exclusion_line(matrix.axes) }
+  list = rule_list.read(matrix.axes, lines) catch rejected {
+    findings = report.rejections(listing, rejected)
+    print_lines(findings)
+    return question.ask([:edit_again, :quit])
+  }
+
+  reviewed = report.review(matrix, listing, list)
+  findings = reviewed.findings
+  print_lines(reviewed.removed_jobs)
+  print_lines(findings)
+  question.ask([:accept, :edit_again, :quit])
+}
+
+fn save(path: Path, snapshot: Snapshot, file: MatrixFile, lines: [Text]) {
+  snapshot.replace_if_unchanged(path, file.with_exclusions(lines))
+}
+
+pub fn print_lines(lines: [Text]) {
+  io.with_stdout(add => for line in lines { add("{line}\n") })
+}
