@@ -39,7 +39,6 @@ fn run(options: Options) -> u8 {
 
   match session.run(path, snapshot, file) {
     :saved => io.report(0, "Saved.")
-    :unchanged => io.report(0, "There were no changes to save.")
     :not_accepted => io.report(1, "Nothing was saved.")
   }
 }

@@ -1,5 +1,8 @@
 // These tests run the real main on a simulated machine.
-import server/scenarios { CommandResult, read_file, run_command, write_file }
+import server/scenarios {
+  CommandResult, HostProcess, becomes_true, check_all_or_nothing, read_file, run_command,
+  start_command, write_file,
+}
 
 const axes = "os: linux, macos\narch: x64, arm64\n\n[exclude]\n"
 const original = "{axes}# no runners\nos=macos, arch=x64\n"
@@ -101,11 +104,11 @@ test "a bad rule that's already in the file can be mended" with scenarios {
   })
 }
 
-test "accepting the same rules leaves the file alone" with scenarios {
+test "accepting the same rules leaves the file's bytes alone" with scenarios {
   with_tool(() => {
     write_file("matrix", "os: linux")
     ran = run_command("matrix", input: "a\n")
-    expect ran.exit_code == 0 and ran.stderr.ends_with("There were no changes to save.\n")
+    expect ran.exit_code == 0 and ran.stderr.ends_with("Saved.\n")
     expect read_file("matrix") == "os: linux"
   })
 }
@@ -115,6 +118,73 @@ test "it says so if no editor is set" with scenarios {
     expect run_command("EDITOR= matrix")
       == CommandResult { exit_code: 2, stderr: "exclusions: set VISUAL or EDITOR to your editor\n" }
   })
+}
+
+test "edits that aren't accepted are printed" with scenarios {
+  with_tool(() => {
+    will_type(["# an hour's work\nos=linux\n"])
+    expect run_command("matrix", input: "q\n").stderr
+      .ends_with("Your edited exclusions were:\n# an hour's work\nos=linux\nNothing was saved.\n")
+  })
+}
+
+fn start_until_asked() -> HostProcess {
+  process = start_command("matrix", has_terminal: true)
+  expect becomes_true(5s, () => process.terminal_output().contains("Accept and save"))
+  process
+}
+
+test "of two maintainers at once, the second to accept overwrites nothing" with scenarios {
+  with_tool(() => {
+    will_type(["os=linux\n", "# second\narch=x64\n"])
+    first = start_until_asked()
+    second = start_until_asked()
+    expect read_file("matrix") == original
+
+    first.type_text("\r")
+    expect first.wait_for_exit(5s) == 0
+    second.type_text("\r")
+    expect second.wait_for_exit(5s) == 2
+    expect second.terminal_output().contains("# second")
+    expect read_file("matrix") == "{axes}os=linux\n"
+  })
+}
+
+test "if two maintainers accept in the same instant, just one is saved" with scenarios {
+  with_tool(() => {
+    typed: [Str] = ["os=linux\n", "arch=x64\n"]
+    will_type(typed)
+    processes = [start_until_asked(), start_until_asked()]
+    for process in processes { process.type_text("\r") }
+
+    codes = processes.map(process => process.wait_for_exit(1m) else panic("it ends"))
+    expect codes.sorted() == [0, 2]
+    expect read_file("matrix") == "{axes}{typed[codes.find(0) else panic("one is saved")]}"
+  })
+}
+
+test "rules aren't saved against axes that changed during the edit" with scenarios {
+  with_tool(() => {
+    will_type(["os=macos\n"])
+    process = start_until_asked()
+    write_file("matrix", "os: linux\n")
+    process.type_text("\r")
+    expect process.wait_for_exit(5s) == 2
+    expect read_file("matrix") == "os: linux\n"
+  })
+}
+
+test "whatever fails, the file has the old rules or the new ones" with scenarios {
+  // The editor does nothing here, since the faults would hit it too. Dropping the marked line is
+  // the change that's saved.
+  scenarios.run(
+    main,
+    autostart: false,
+    settings: ["EDITOR=true"],
+    files: [("matrix", "{original}#| dropped\n"), ("/tmp/other", "")],
+    other_programs: _ => 0,
+    () => check_all_or_nothing("matrix", input: "a\n", ignored_files: ["/tmp"]),
+  )
 }
 
 test "the jobs that remain are printed" with scenarios {

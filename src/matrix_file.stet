@@ -9,6 +9,7 @@ const divider = "[exclude]"
 pub type MatrixFile {
   pub readonly axes: List<Axis>,
   pub readonly exclusions: List<Text>,
+  original: Text,
   head: Text,  // All that comes before the exclusions, byte for byte.
   line_ending: Text,
 }
@@ -34,6 +35,7 @@ pub fn parse(text: Str) -> MatrixFile {
   MatrixFile {
     axes: parse_axes(head),
     exclusions: (rest else "").lines().map(line => copy line),
+    original: text,
     head: finished_head,
     line_ending,
   }
@@ -72,6 +74,8 @@ pub fn MatrixFile.first_exclusion_line(self) -> Int { @head.count("\n") + 1 }
 
 // Returns the file's new contents.
 pub fn MatrixFile.with_exclusions(self, lines: [Text]) -> Text {
+  if lines == @exclusions { return @original }
+
   var text = copy @head
   for line in lines { text.add("{line}{@line_ending}") }
   text

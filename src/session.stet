@@ -10,7 +10,7 @@ import ./question { Choice }
 import ./report { Listing }
 import ./rule_list
 
-pub type Outcome = saved | unchanged | not_accepted
+pub type Outcome = saved | not_accepted
 
 pub type EditorError = not_set | failed(exec.ExitStatus) | draft_left(Path, exec.ExitStatus)
 
@@ -32,10 +32,34 @@ fn ending(status: exec.ExitStatus) -> Text {
 
 // `snapshot` has the bytes that `file` was read from.
 pub fn run(path: Path, snapshot: Snapshot, file: MatrixFile) -> Outcome {
+  var lines = copy file.exclusions
+  outcome = edit_and_save(path, snapshot, file, edit lines) catch e {
+    hand_back_edits(file, lines)
+    fail e
+  }
+
+  if outcome is :not_accepted { hand_back_edits(file, lines) }
+  outcome
+}
+
+// The editor's own file is gone by now, so this is the only copy of the maintainer's work.
+fn hand_back_edits(file: MatrixFile, lines: [Text]) {
+  if lines != file.exclusions {
+    io.print_error("Your edited exclusions were:\n{lines.join("\n")}")
+  }
+}
+
+// However it ends, `lines` has the latest edit.
+fn edit_and_save(
+  path: Path,
+  snapshot: Snapshot,
+  file: MatrixFile,
+  edit lines: List<Text>,
+) -> Outcome {
   // This comes before any editing, so that a matrix too large for memory costs nobody their work.
   matrix = Matrix.new(file.axes)
 
-  var lines = copy file.exclusions, findings = List<Text>()
+  var findings = List<Text>()
   loop {
     lines = open_editor(draft.compose(matrix.axes, lines, findings))
     match review_and_ask(matrix, lines, edit findings) {
@@ -45,7 +69,7 @@ pub fn run(path: Path, snapshot: Snapshot, file: MatrixFile) -> Outcome {
     }
   }
 
-  if lines == file.exclusions { return :unchanged }
+  // Even unchanged rules are saved, since an earlier run's save may not have reached the disk.
   save(path, snapshot, file, lines)
   :saved
 }
