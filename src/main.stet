@@ -2,13 +2,32 @@ import cli
 import file_changes
 import io
 import system
+import user
 import ./exclusions
 import ./matrix { Matrix }
 import ./matrix_file { MatrixFile }
+import ./question
 import ./report { Listing }
 import ./rule_list
 import ./session
 import ./syntax
+
+// The matrix is saved only if the last answer was to accept these very lines.
+claim before session.save(_, _, _, lines) {
+  last session.review_and_ask(_, reviewed, _) returned :accept and reviewed == lines
+}
+
+claim before session.save(_, _, _, _) { last question.ask returned :accept }
+
+// A rule that names an unknown axis or value is never saved.
+claim before session.save(_, _, file, lines) {
+  every line in lines {
+    every term in syntax.terms_of(line) { rule_list.is_known(file.axes, term) }
+  }
+}
+
+// Apart from the editor's own file, nothing else is written.
+claim never uses files except [files.read, user.any_editor, session.save]
 
 // Opens a test matrix's exclusions in your editor, reports on them, and saves them if you accept.
 data Options {
