@@ -6,7 +6,8 @@
   if some axis has no values. Both are allowed. A rule that's left over from a value that was since
   removed from its axis is rejected, and not called dead: it has to be fixed or deleted.
 - **What format has the matrix?** The spec gives none, so it's the small text format in README.md,
-  which keeps the comments that say why a rule is there. No CI system's own file is read.
+  which keeps the comments that say why a rule is there. No CI system's own file is read. So that
+  a CI script can use the result, `--jobs` prints the jobs that remain.
 
 ## Rules that must always hold
 1. The jobs that remain are exactly the full product, minus the jobs that at least one rule matches.
@@ -17,4 +18,21 @@
 4. Deleting every rule that's called dead or covered brings no job back.
 5. A rule that names an unknown axis or value is never saved.
 6. My file changes only after I accept, and then has the rules that I was shown a report for.
-7. A save never alters the axes, and never overwrites what somebody else saved while I was editing.
+7. A save never alters the axes, and is refused if somebody else changed the file while I was editing.
+
+## Other rules
+- Of rules with the same conditions, only the later ones are called covered. A dead rule is never
+  also called covered. Dead and covered rules are only advice, and can be accepted.
+- Names and values are compared exactly, apart from spaces around them. They can't be empty or have
+  a comma or a control character, and an axis's name can't have `=` or `:`.
+- A file with no axes, or with an axis or a value listed twice, is refused before the editor opens.
+  A bad rule in the file isn't, so that it can be mended.
+- While any rule is rejected, only the rejections are reported, and accepting isn't offered.
+- The editor reopens with the last edit, and with the last findings below it. Lines that begin with
+  `#|` are the program's, and are dropped from the exclusions.
+- Changed exclusions are saved with CR LF if the axes have it, and `[exclude]` is added if it's
+  missing. Accepting with no changes saves the same bytes.
+- Esc, Ctrl-C and the end of the input mean quit. With no terminal, the answer is read from a line
+  of standard input: `a`, `e` or `q`, or `accept`, `edit` or `quit`.
+- If the editor exits with an error, nothing is saved, and any draft that it wrote is named.
+- After a quit or a failure, the last edit is printed on standard error, so that it isn't lost.
