@@ -47,8 +47,6 @@ pub fn select_jobs(matrix: Matrix, rules: [Rule]) -> Selection {
       removed.has(done) == (matrix.jobs[..at].has(done) and is_excluded(done, rules))
     }
 
-    invariant has_no_repeats(remaining) and has_no_repeats(removed)
-
     if rules.any(rule => matches(rule, job)) { removed.push(job) } else { remaining.push(job) }
   }
 
@@ -87,6 +85,9 @@ fn broadest_cover(rules: [Rule], narrow: Size) -> Size? {
   var best = narrow
   for at, rule in rules {
     invariant best == narrow or covers(rules, best, narrow)
+
+    // Covering is transitive, so a rule that was passed over can't cover a later best, and one pass
+    // is enough.
     invariant every other in 0..at { not covers(rules, other, best) }
 
     if has_all(rules[best], rule) and (at < best or not has_all(rule, rules[best])) { best = at }

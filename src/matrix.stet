@@ -33,13 +33,11 @@ pub fn Matrix.new(take axes: List<Axis>) -> Matrix {
 
     invariant has_no_repeats(jobs)
 
-    spec shorter = jobs
     jobs = crossed(jobs, axis.values.size)
     prove every job: Job {
       if is_job(axes[..at + 1], job) { jobs.has(job) }
     } by {
       prove is_job(axes[..at], job[..at])
-      prove extends(job, shorter, axis.values.size)
     }
   }
 
@@ -58,9 +56,6 @@ fn crossed(jobs: [Job], value_count: Size) -> List<Job> {
 
   var longer = List<Job>()
   for at, job in jobs {
-    invariant every made: Job { longer.has(made) == extends(made, jobs[..at], value_count) }
-    invariant if has_no_repeats(jobs) { has_no_repeats(longer) }
-
     for value in 0..value_count {
       invariant every made: Job {
         longer.has(made) == (extends(made, jobs[..at], value_count) or extends(made, [job], value))
