@@ -27,6 +27,11 @@ spec fn stands_for(condition: Condition, axes: [Axis], term: Term) -> Bool {
     and term.value == value
 }
 
+// The rule has one condition for each term, and no others.
+spec fn spells(terms: [Term], axes: [Axis], rule: [Condition]) -> Bool {
+  rule.size == terms.size and every at, term in terms { stands_for(rule[at], axes, term) }
+}
+
 fn condition_for(axes: [Axis], term: Term) -> Condition {
   claim if succeeds { is_known(axes, term) and stands_for(result, axes, term) }
 
@@ -38,13 +43,18 @@ fn condition_for(axes: [Axis], term: Term) -> Condition {
 
 fn rule_for(axes: [Axis], terms: [Term]) -> Rule {
   claim if succeeds {
-    result.size == terms.size
-      and every at, term in terms { is_known(axes, term) and stands_for(result[at], axes, term) }
+    spells(terms, axes, result) and every term in terms { is_known(axes, term) }
   }
 
   var rule = List<Condition>()
   for term in terms { rule.push(condition_for(axes, term)) }
   rule
+}
+
+spec fn is_rising(places: [Int]) -> Bool {
+  every later in 0..places.size {
+    every earlier in 0..later { places[earlier] < places[later] }
+  }
 }
 
 pub fn read(axes: [Axis], lines: [Text]) -> RuleList {
@@ -54,12 +64,35 @@ pub fn read(axes: [Axis], lines: [Text]) -> RuleList {
     }
   }
 
+  // Each line that has terms gives one rule, in order, and no other line does.
+  claim if succeeds {
+    every place, line in lines { result.places.has(place) == (terms_of(line).size > 0) }
+  }
+
+  claim if succeeds { is_rising(result.places) }
+
+  // Each rule says just what its line does.
+  claim if succeeds {
+    every at, place in result.places {
+      place < lines.size and spells(terms_of(lines[place]), axes, result.rules[at])
+    }
+  }
+
   var rules = List<Rule>(), places = List<Size>(), problems = List<Problem>()
   for place, line in lines {
     invariant if problems.is_empty() {
       every done in lines[..place] {
         every term in terms_of(done) { is_known(axes, term) }
       }
+    }
+
+    invariant if problems.is_empty() {
+      every done in 0..place { places.has(done) == (terms_of(lines[done]).size > 0) }
+    }
+
+    invariant rules.size == places.size and is_rising(places)
+    invariant every at, done in places {
+      done < place and spells(terms_of(lines[done]), axes, rules[at])
     }
 
     terms = terms_of(line)

@@ -30,3 +30,10 @@ test "a value has to be spelled as its own axis has it" {
 test "a stray comma isn't a rule" {
   expect problems_in([each(",", "os=linux,")]) == [Problem { place: 0, fault: :malformed }]
 }
+
+test "a long rule keeps all of its conditions" {
+  axes = List.filled_by(each(5, 300), at => Axis { name: "a{at}", values: ["x", "y"] })
+  line = axes.map(axis => "{axis.name}=y").join(", ")
+  expect read(axes, [line]).rules
+    == [List.filled_by(axes.size, axis => Condition { axis, value: 1 })]
+}
