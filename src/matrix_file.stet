@@ -25,39 +25,43 @@ pub fn FormatError.message(self) -> Text {
 }
 
 pub fn parse(text: Str) -> MatrixFile {
-  (head, rest) = split_after_divider(text)
-  line_ending = if head.contains("\r\n") { "\r\n" } else { "\n" }
+  // The text is split just once, since each call of `lines` drops a leading byte order mark.
+  lines = text.lines().map(line => copy line)
+  divider_at = lines.find_where(line => is_divider(line)) else lines.size
+  has_divider = divider_at < lines.size
 
-  var finished_head = copy head
-  if not head.ends_with("\n") { finished_head.add(line_ending) }
-  if rest is none { finished_head.add("{line_ending}{divider}{line_ending}") }
+  var head = copy first_lines(text, divider_at + 1)
+  line_ending = if head.contains("\r\n") { "\r\n" } else { "\n" }
+  if not head.ends_with("\n") { head.add(line_ending) }
+  if not has_divider { head.add("{line_ending}{divider}{line_ending}") }
 
   MatrixFile {
-    axes: parse_axes(head),
-    exclusions: (rest else "").lines().map(line => copy line),
+    axes: parse_axes(lines[..divider_at]),
+    exclusions: if has_divider { copy lines[divider_at + 1..] } else { [] },
     original: text,
-    head: finished_head,
+    head,
     line_ending,
   }
 }
 
-// The second part is none if there's no divider.
-fn split_after_divider(text: Str) -> (Str, Str?) {
-  var rest = text
-  while not rest.is_empty() {
-    (line, after) = rest.cut('\n')
-    rest = after else ""
-    if syntax.without_comment(line) == divider { return (text[..text.size - rest.size], rest) }
+fn is_divider(line: Str) -> Bool { syntax.without_comment(line) == divider }
+
+// Keeps their line endings. It's the whole text if that has fewer lines.
+fn first_lines(text: Str, count: Size) -> Str {
+  var seen = 0
+  for at, byte in text.bytes {
+    if byte != '\n' { continue }
+    seen += 1
+    if seen == count { return text[..at + 1] }
   }
 
-  (text, none)
+  text
 }
 
-fn parse_axes(head: Str) -> List<Axis> {
+fn parse_axes(lines: [Text]) -> List<Axis> {
   var axes = List<Axis>()
-  for at, line in head.lines() {
-    content = syntax.without_comment(line)
-    if content.is_empty() or content == divider { continue }
+  for at, line in lines {
+    if syntax.without_comment(line).is_empty() { continue }
     axis = syntax.parse_axis(line) catch error { fail FormatError.bad_axis(at + 1, error) }
     if axes.any(earlier => earlier.name == axis.name) {
       fail FormatError.repeated_axis(at + 1, axis.name)

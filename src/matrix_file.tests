@@ -37,3 +37,48 @@ test "whatever a damaged file gives, saving it keeps its axes" (position: u16, n
   expect saved.axes == file.axes
   expect saved.exclusions == ["arch=x", "# why"]
 }
+
+// Joining two files can leave a byte order mark in the middle, where it's part of an axis's name.
+test "only the file's own byte order mark is dropped" {
+  saved = parse("\u{feff}# CI\n\u{feff}os: a, b\n").with_exclusions(["\u{feff}os=a"])
+  expect parse(saved).axes == [Axis { name: "\u{feff}os", values: ["a", "b"] }]
+  expect parse(saved).exclusions == ["\u{feff}os=a"]
+  expect parse("\u{feff}[exclude]\nos: a\n") fails :no_axes
+}
+
+// What a file's lines are made of, including all that could be mistaken for a line's edge.
+table Piece | text: Str {
+  os        | "os: a, b"
+  arch      | "arch: x"
+  rule      | "os=a"
+  divider   | "[exclude]"
+  comment   | " # why"
+  space     | " "
+  mark      | "\u{feff}"
+  cr        | "\r"
+}
+
+fn written(pieces: [Piece]) -> Text { pieces.map(piece => piece.text).join("") }
+
+type ShortLine = List<Piece> where it.size <= 2
+
+test "a saved file reads back with the same axes, and the rules that were saved" (
+  around: List<ShortLine>,
+  typed: List<ShortLine>,
+  has_cr_lf: Bool,
+) {
+  lines = typed.map(line => written(line))
+  for line in around {
+    for text in [
+      "{written(line)}\nnode: 20",
+      "node: 20\n{written(line)}",
+      "node: 20\n{written(line)}\n[exclude]\n{written(line)}\n",
+    ] {
+      file = parse(if has_cr_lf { text.replace("\n", "\r\n") } else { text }) catch _ { continue }
+      saved = parse(file.with_exclusions(lines))
+      expect saved.axes == file.axes
+      expect saved.exclusions.map(each => syntax.terms_of(each))
+        == lines.map(each => syntax.terms_of(each))
+    }
+  }
+}
