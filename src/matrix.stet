@@ -2,6 +2,12 @@
 
 pub data Axis { name: Text, values: List<Text> }
 
+pub spec fn has_distinct_values(axis: Axis) -> Bool {
+  every later in 0..axis.values.size {
+    every earlier in 0..later { axis.values[earlier] != axis.values[later] }
+  }
+}
+
 // For each axis in turn, the position of one of its values.
 pub type Job = List<Int>
 

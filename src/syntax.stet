@@ -1,8 +1,18 @@
 // How an axis, a rule and a job are each written on one line.
-import ./matrix { Axis }
+import ./matrix { Axis, has_distinct_values }
 
 // A comment begins at a # that starts the line or follows a space, so that c# can be a value.
+spec fn begins_comment(line: [u8], at: Int) -> Bool {
+  0 <= at < line.size and line[at] == '#' and (at == 0 or line[at - 1].is_space())
+}
+
 pub fn without_comment(line: Str) -> Str {
+  claim any end in 0..=line.size {
+    result == line.bytes[..end].trim()
+      and (end == line.size or begins_comment(line, end))
+      and every at in 0..end { not begins_comment(line, at) }
+  }
+
   for at, byte in line.bytes {
     if byte == '#' and (at == 0 or line[at - 1].is_space()) { return line[..at].trim() }
   }
@@ -22,28 +32,45 @@ pub fn AxisError.message(self) -> Text {
   }
 }
 
+// The axis has the name before the line's first colon, and all of the values after it.
+pub spec fn declares(line: Str, axis: Axis) -> Bool {
+  without_comment(line).cut(':') is (label, some(listed))
+    and axis.name == label.trim()
+    and are_items(listed, axis.values)
+}
+
 // Reads a line such as "os: linux, macos".
 pub fn parse_axis(line: Str) -> Axis {
+  claim if succeeds { declares(line, result) and has_distinct_values(result) }
+
   (label, some(listed)) = without_comment(line).cut(':') else fail AxisError.malformed
   name = label.trim()
   if name.is_empty() or name.has(',') or name.has('=') { fail AxisError.bad_name }
   if not is_printable(name) { fail AxisError.unprintable }
 
-  var values = Set<Text>()
-  for value in items_of(listed) {
+  values = items_of(listed)
+  var seen = Set<Text>()
+  for value in values {
     if value.is_empty() { fail AxisError.empty_value }
     if not is_printable(value) { fail AxisError.unprintable }
-    if values.has(value) { fail AxisError.repeated_value(value) }
-    values.add(value)
+    if seen.has(value) { fail AxisError.repeated_value(value) }
+    seen.add(value)
   }
 
-  Axis { name, values: values.keys() }
+  Axis { name, values }
 }
 
 fn is_printable(text: Str) -> Bool { not text.chars.any(char => char.is_unsafe_to_print()) }
 
-// The trimmed parts between commas. A blank text has none.
+// The items are the trimmed parts between commas. A blank text has none.
+spec fn are_items(text: Str, items: [Text]) -> Bool {
+  parts = if text.is_blank() { [] } else { text.parts(',') }
+  items.size == parts.size and every at, part in parts { items[at] == part.trim() }
+}
+
 fn items_of(text: Str) -> List<Text> {
+  claim are_items(text, result)
+
   var items = List<Text>()
   if text.is_blank() { return items }
   for item in text.split(',') { items.push(item.trim()) }
@@ -55,8 +82,23 @@ pub fn axis_line(axis: Axis) -> Text { "{axis.name}: {axis.values.join(", ")}" }
 // A condition as it's written. It has no value if the equals sign is missing.
 pub data Term { axis: Text, value: Text? }
 
+// The term has what's on either side of the part's first equals sign.
+spec fn is_term(part: [u8], term: Term) -> Bool {
+  (axis, value) = part.trim().cut('=')
+  term.axis == axis.trim()
+    and if value is some(written) {
+      term.value is some(found) and found == written.trim()
+    } else {
+      term.value is none
+    }
+}
+
 // Reads a line such as "os=windows, arch=arm64". A blank line or a comment has no terms.
 pub fn terms_of(line: Str) -> List<Term> {
+  spec content = without_comment(line)
+  claim result.size == if content.is_blank() { 0 } else { content.parts(',').size }
+  claim every at, term in result { is_term(content.parts(',')[at], term) }
+
   items_of(without_comment(line)).map(item => term_of(item))
 }
 
