@@ -8,6 +8,13 @@ pub spec fn has_distinct_values(axis: Axis) -> Bool {
   }
 }
 
+// A name and a value can each mean just one thing.
+pub spec fn is_unambiguous(axes: [Axis]) -> Bool {
+  every later, axis in axes {
+    has_distinct_values(axis) and every earlier in 0..later { axes[earlier].name != axis.name }
+  }
+}
+
 // For each axis in turn, the position of one of its values.
 pub type Job = List<Int>
 

@@ -1,5 +1,5 @@
 // A matrix file: the axes, then the line [exclude], then the exclusions.
-import ./matrix { Axis }
+import ./matrix { Axis, is_unambiguous }
 import ./syntax
 
 const divider = "[exclude]"
@@ -13,6 +13,7 @@ pub type MatrixFile {
   head: Text,  // All that comes before the exclusions, byte for byte.
   line_ending: Text,
 }
+  claim is_unambiguous(@axes)
 
 pub type FormatError = bad_axis(Int, syntax.AxisError) | repeated_axis(Int, Text) | no_axes
 
@@ -24,9 +25,26 @@ pub fn FormatError.message(self) -> Text {
   }
 }
 
+// The position of the first divider, or the number of lines if there's none.
+spec fn divider_position(lines: [Str]) -> Int {
+  lines.find_where(line => syntax.without_comment(line) == divider) else lines.size
+}
+
+// Each line that isn't blank or a comment gives one axis, in order.
+spec fn declare_all(lines: [Str], axes: [Axis]) -> Bool {
+  written = lines.filter(line => not syntax.without_comment(line).is_empty())
+  axes.size == written.size and every at, line in written { syntax.declares(line, axes[at]) }
+}
+
 pub fn parse(text: Str) -> MatrixFile {
+  // The axes are all that's above the divider, and the exclusions are all that's below it.
+  spec all = text.lines()
+  spec above = divider_position(all)
+  claim if succeeds { declare_all(all[..above], result.axes) }
+  claim if succeeds { result.exclusions == all[min(above + 1, all.size)..] }
+
   // The text is split just once, since each call of `lines` drops a leading byte order mark.
-  lines = text.lines().map(line => copy line)
+  lines = text.lines()
   divider_at = lines.find_where(line => is_divider(line)) else lines.size
   has_divider = divider_at < lines.size
 
@@ -37,7 +55,7 @@ pub fn parse(text: Str) -> MatrixFile {
 
   MatrixFile {
     axes: parse_axes(lines[..divider_at]),
-    exclusions: if has_divider { copy lines[divider_at + 1..] } else { [] },
+    exclusions: if has_divider { lines[divider_at + 1..].map(line => copy line) } else { [] },
     original: text,
     head,
     line_ending,
@@ -58,9 +76,13 @@ fn first_lines(text: Str, count: Size) -> Str {
   text
 }
 
-fn parse_axes(lines: [Text]) -> List<Axis> {
+fn parse_axes(lines: [Str]) -> List<Axis> {
+  claim if succeeds { declare_all(lines, result) and is_unambiguous(result) }
+
   var axes = List<Axis>()
   for at, line in lines {
+    invariant declare_all(lines[..at], axes) and is_unambiguous(axes)
+
     if syntax.without_comment(line).is_empty() { continue }
     axis = syntax.parse_axis(line) catch error { fail FormatError.bad_axis(at + 1, error) }
     if axes.any(earlier => earlier.name == axis.name) {
