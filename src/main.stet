@@ -21,9 +21,7 @@ claim before session.save(_, _, _, _) { last question.ask returned :accept }
 
 // A rule that names an unknown axis or value is never saved.
 claim before session.save(_, _, file, lines) {
-  every line in lines {
-    every term in syntax.terms_of(line) { rule_list.is_known(file.axes, term) }
-  }
+  every line in lines { rule_list.is_valid(file.axes, line) }
 }
 
 // Apart from the editor's own file, nothing else is written.

@@ -1,6 +1,6 @@
 // Turns the lines of an exclusion list into rules, or rejects them.
 import ./exclusions { Condition, Rule }
-import ./matrix { Axis }
+import ./matrix { Axis, is_unambiguous }
 import ./syntax { Term, terms_of }
 
 // For each rule, `places` has the position of its line. Blank lines and comments have no rule.
@@ -14,10 +14,14 @@ pub data Problem { place: Size, fault: Fault }
 // Has the first fault of each bad line.
 pub data Rejected { problems: List<Problem> }
 
-pub spec fn is_known(axes: [Axis], term: Term) -> Bool {
+spec fn is_known(axes: [Axis], term: Term) -> Bool {
   any axis in axes {
     axis.name == term.axis and term.value is some(value) and axis.values.has(value)
   }
+}
+
+pub spec fn is_valid(axes: [Axis], line: Str) -> Bool {
+  every term in terms_of(line) { is_known(axes, term) }
 }
 
 spec fn stands_for(condition: Condition, axes: [Axis], term: Term) -> Bool {
@@ -34,6 +38,7 @@ spec fn spells(terms: [Term], axes: [Axis], rule: [Condition]) -> Bool {
 
 fn condition_for(axes: [Axis], term: Term) -> Condition {
   claim if succeeds { is_known(axes, term) and stands_for(result, axes, term) }
+  claim if is_unambiguous(axes) and is_known(axes, term) { succeeds }
 
   some(wanted) = term.value else fail Fault.malformed
   axis = axes.find_where(each => each.name == term.axis) else fail Fault.unknown_axis(term.axis)
@@ -44,6 +49,10 @@ fn condition_for(axes: [Axis], term: Term) -> Condition {
 fn rule_for(axes: [Axis], terms: [Term]) -> Rule {
   claim if succeeds {
     spells(terms, axes, result) and every term in terms { is_known(axes, term) }
+  }
+
+  claim if fails and is_unambiguous(axes) {
+    any term in terms { not is_known(axes, term) }
   }
 
   var rule = List<Condition>()
@@ -57,11 +66,23 @@ spec fn is_rising(places: [Int]) -> Bool {
   }
 }
 
+spec fn are_bad_lines(axes: [Axis], lines: [Text], problems: [Problem]) -> Bool {
+  (every problem in problems {
+    problem.place < lines.size and not is_valid(axes, lines[problem.place])
+  })
+    and every place, line in lines {
+      is_valid(axes, line) or any problem in problems { problem.place == place }
+    }
+}
+
 pub fn read(axes: [Axis], lines: [Text]) -> RuleList {
   claim if succeeds {
-    every line in lines {
-      every term in terms_of(line) { is_known(axes, term) }
-    }
+    every line in lines { is_valid(axes, line) }
+  }
+
+  // Just the bad lines are rejected, and there's at least one.
+  claim if is_unambiguous(axes) and fails Rejected(rejected) {
+    not rejected.problems.is_empty() and are_bad_lines(axes, lines, rejected.problems)
   }
 
   // Each line that has terms gives one rule, in order, and no other line does.
@@ -81,10 +102,10 @@ pub fn read(axes: [Axis], lines: [Text]) -> RuleList {
   var rules = List<Rule>(), places = List<Size>(), problems = List<Problem>()
   for place, line in lines {
     invariant if problems.is_empty() {
-      every done in lines[..place] {
-        every term in terms_of(done) { is_known(axes, term) }
-      }
+      every done in lines[..place] { is_valid(axes, done) }
     }
+
+    invariant if is_unambiguous(axes) { are_bad_lines(axes, lines[..place], problems) }
 
     invariant if problems.is_empty() {
       every done in 0..place { places.has(done) == (terms_of(lines[done]).size > 0) }
