@@ -4,7 +4,7 @@ import io
 import system
 import user
 import ./exclusions
-import ./matrix { Matrix }
+import ./matrix { Job, Matrix, has_no_repeats, is_job }
 import ./matrix_file { MatrixFile }
 import ./question
 import ./report { Listing }
@@ -36,6 +36,26 @@ data Options {
 Options is cli.Cli { file as "FILE" }
 
 fn print_jobs(file: MatrixFile) -> u8 {
+  claim if succeeds {
+    (result == 0) == every line in file.exclusions { rule_list.is_valid(file.axes, line) }
+  }
+
+  // It prints each job that no line of the file matches, once, and nothing else.
+  claim if succeeds and result == 0 {
+    any session.print_lines(lines) returned _ {
+      io.printed() == session.as_output(lines)
+        and any exclusions.select_jobs(_, _) returned selection {
+          lines == selection.remaining.map(job => syntax.written_job(file.axes, job))
+            and has_no_repeats(selection.remaining)
+            and every job: Job {
+              selection.remaining.has(job)
+                == (is_job(file.axes, job)
+                  and not rule_list.lines_remove(file.axes, file.exclusions, job))
+            }
+        }
+    }
+  }
+
   list = rule_list.read(file.axes, file.exclusions) catch rejected {
     listing = Listing { lines: file.exclusions, first_line: file.first_exclusion_line() }
     io.print_error(report.rejections(listing, rejected).join("\n"))

@@ -1,6 +1,6 @@
 // Turns the lines of an exclusion list into rules, or rejects them.
-import ./exclusions { Condition, Rule }
-import ./matrix { Axis, is_unambiguous }
+import ./exclusions { Condition, Rule, is_excluded, meets_all }
+import ./matrix { Axis, Job, is_job, is_unambiguous }
 import ./syntax { Term, terms_of }
 
 // For each rule, `places` has the position of its line. Blank lines and comments have no rule.
@@ -22,6 +22,24 @@ spec fn is_known(axes: [Axis], term: Term) -> Bool {
 
 pub spec fn is_valid(axes: [Axis], line: Str) -> Bool {
   every term in terms_of(line) { is_known(axes, term) }
+}
+
+// These three say what a line means by its words alone, without the rule that it's turned into.
+spec fn has_term(axes: [Axis], job: [Int], term: Term) -> Bool {
+  any at, axis in axes {
+    axis.name == term.axis
+      and job.get(at) is some(chosen)
+      and axis.values.get(chosen) is some(value)
+      and term.value == value
+  }
+}
+
+spec fn line_matches(axes: [Axis], line: Str, job: [Int]) -> Bool {
+  terms_of(line).size > 0 and every term in terms_of(line) { has_term(axes, job, term) }
+}
+
+pub spec fn lines_remove(axes: [Axis], lines: [Text], job: [Int]) -> Bool {
+  any line in lines { line_matches(axes, line, job) }
 }
 
 spec fn stands_for(condition: Condition, axes: [Axis], term: Term) -> Bool {
@@ -96,6 +114,15 @@ pub fn read(axes: [Axis], lines: [Text]) -> RuleList {
   claim if succeeds {
     every at, place in result.places {
       place < lines.size and spells(terms_of(lines[place]), axes, result.rules[at])
+    }
+  }
+
+  // No job is removed that the maintainer didn't name, and none that they named remains.
+  claim if succeeds and is_unambiguous(axes) {
+    every job: Job {
+      if is_job(axes, job) {
+        is_excluded(job, result.rules) == lines_remove(axes, lines, job)
+      }
     }
   }
 

@@ -104,6 +104,10 @@ fn save(path: Path, snapshot: Snapshot, file: MatrixFile, lines: [Text]) {
   snapshot.replace_if_unchanged(path, file.with_exclusions(lines))
 }
 
+pub spec fn as_output(lines: [Text]) -> [u8] { lines.flat_map(line => "{line}\n".bytes) }
+
 pub fn print_lines(lines: [Text]) {
+  claim if succeeds { io.printed() == as_output(lines) }
+
   io.with_stdout(add => for line in lines { add("{line}\n") })
 }

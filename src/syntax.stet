@@ -107,12 +107,23 @@ fn term_of(item: Str) -> Term {
   Term { axis: axis.trim(), value: value.trim() }
 }
 
+spec fn written_term(axis: Axis, value: Int) -> [u8] {
+  axis.name.bytes + "=" + (axis.values.get(value) else "").bytes
+}
+
 // A job is written as the rule that matches it alone.
+pub spec fn written_job(axes: [Axis], job: [Int]) -> [u8] {
+  range_list(0, min(axes.size, job.size)).map(at => written_term(axes[at], job[at])).join(", ")
+}
+
 pub fn job_line(axes: [Axis], job: [Int]) -> Text {
   require job.size == axes.size
+  claim result == written_job(axes, job)
 
   var line = ""
   for at, axis in axes {
+    invariant line == range_list(0, at).map(done => written_term(axes[done], job[done])).join(", ")
+
     if at > 0 { line.add(", ") }
     line.add("{axis.name}={axis.values[job[at]]}")
   }
