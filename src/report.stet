@@ -8,7 +8,18 @@ import ./syntax
 // Lines of exclusions, and the number that the first has wherever the maintainer sees them.
 pub data Listing { lines: [Text], first_line: Int }
 
+// A line's number, and the rule that's written there.
+spec fn citation(listing: Listing, place: Int) -> [u8] {
+  written = syntax.without_comment(listing.lines.get(place) else "")
+  "line ".bytes
+    + signed_decimal(listing.first_line + place)
+    + ": "
+    + printf.replace_control_chars(written).bytes
+}
+
 fn Listing.cite(self, place: Size) -> Text {
+  claim result == citation(self, place)
+
   "line {@first_line + place}: {printable(syntax.without_comment(@lines[place]))}"
 }
 
@@ -36,6 +47,17 @@ fn explain(fault: Fault) -> Text {
 pub data Report { removed_jobs: List<Text>, findings: List<Text> }
 
 pub fn review(matrix: Matrix, listing: Listing, list: RuleList) -> Report {
+  // The report has all that `select_jobs` and `judge` find, and nothing else.
+  spec jobs = exclusions.select_jobs(matrix, list.rules)
+  spec judged = exclusions.judge(matrix, list.rules)
+  claim result.removed_jobs
+    == ["Removed jobs: {jobs.removed.size}".bytes]
+      + jobs.removed.map(job => "  ".bytes + syntax.written_job(matrix.axes, job))
+  claim result.findings
+    == dead_section(listing, list, judged)
+      + covered_section(listing, list, judged)
+      + ["Remaining jobs: {jobs.remaining.size} of {matrix.jobs.size}".bytes]
+
   selection = exclusions.select_jobs(matrix, list.rules)
   var removed_jobs: List<Text> = ["Removed jobs: {selection.removed.size}"]
   for job in selection.removed { removed_jobs.push("  {syntax.job_line(matrix.axes, job)}") }
@@ -46,18 +68,59 @@ pub fn review(matrix: Matrix, listing: Listing, list: RuleList) -> Report {
   Report { removed_jobs, findings }
 }
 
+spec fn rule_citation(listing: Listing, list: RuleList, rule: Int) -> [u8] {
+  citation(listing, list.places.get(rule) else -1)
+}
+
+spec fn dead_entries(listing: Listing, list: RuleList, verdicts: [Verdict]) -> List<List<u8>> {
+  last = verdicts.last() else return []
+  at = verdicts.size - 1
+  earlier = dead_entries(listing, list, verdicts[..at])
+  if last is :dead { earlier + ["  ".bytes + rule_citation(listing, list, at)] } else { earlier }
+}
+
+spec fn dead_section(listing: Listing, list: RuleList, verdicts: [Verdict]) -> List<List<u8>> {
+  count = verdicts.count(verdict => verdict is :dead)
+  ["Dead rules: ".bytes + signed_decimal(count)] + dead_entries(listing, list, verdicts)
+}
+
 fn dead_rules(listing: Listing, list: RuleList, verdicts: [Verdict]) -> List<Text> {
+  claim result == dead_section(listing, list, verdicts)
+
   var lines: List<Text> = ["Dead rules: {verdicts.count(verdict => verdict is :dead)}"]
+  spec heading = lines
   for at, verdict in verdicts {
+    invariant lines == heading + dead_entries(listing, list, verdicts[..at])
+
     if verdict is :dead { lines.push("  {listing.cite(list.places[at])}") }
   }
 
   lines
 }
 
+spec fn covered_entries(listing: Listing, list: RuleList, verdicts: [Verdict]) -> List<List<u8>> {
+  last = verdicts.last() else return []
+  at = verdicts.size - 1
+  earlier = covered_entries(listing, list, verdicts[..at])
+  :covered(broad) = last else return earlier
+  earlier
+    + ["  ".bytes + rule_citation(listing, list, at)]
+    + ["    covered by ".bytes + rule_citation(listing, list, broad)]
+}
+
+spec fn covered_section(listing: Listing, list: RuleList, verdicts: [Verdict]) -> List<List<u8>> {
+  count = verdicts.count(verdict => verdict is :covered(_))
+  ["Covered rules: ".bytes + signed_decimal(count)] + covered_entries(listing, list, verdicts)
+}
+
 fn covered_rules(listing: Listing, list: RuleList, verdicts: [Verdict]) -> List<Text> {
+  claim result == covered_section(listing, list, verdicts)
+
   var lines: List<Text> = ["Covered rules: {verdicts.count(verdict => verdict is :covered(_))}"]
+  spec heading = lines
   for at, verdict in verdicts {
+    invariant lines == heading + covered_entries(listing, list, verdicts[..at])
+
     :covered(broad) = verdict else continue
     lines.push("  {listing.cite(list.places[at])}")
     lines.push("    covered by {listing.cite(list.places[broad])}")
