@@ -8,7 +8,7 @@ import ./matrix { Matrix }
 import ./matrix_file { MatrixFile }
 import ./question { Choice }
 import ./report { Listing }
-import ./rule_list
+import ./rule_list { RuleList }
 
 pub type Outcome = saved | not_accepted
 
@@ -84,8 +84,27 @@ fn open_editor(text: Str) -> List<Text> {
   }
 }
 
+// All that's been printed is the whole report on these lines, and none of it was lost.
+spec fn has_printed_report(matrix: Matrix, lines: [Text], list: RuleList) -> Bool {
+  listing = Listing { lines, first_line: draft.first_exclusion_line(matrix.axes) }
+  reviewed = report.review(matrix, listing, list)
+  io.printed() == as_output(reviewed.removed_jobs) + as_output(reviewed.findings)
+    and io.with_stdout never failed
+}
+
 // Leaves in `findings` what the editor should show if it's reopened.
 fn review_and_ask(matrix: Matrix, lines: [Text], edit findings: List<Text>) -> Choice {
+  // Accepting is offered only below the report, and whenever the rules can be read.
+  claim before question.ask(choices) {
+    if rule_list.read(matrix.axes, lines) returns list {
+      choices.has(:accept) and has_printed_report(matrix, lines, list)
+    } else {
+      not choices.has(:accept)
+    }
+  }
+
+  claim if succeeds { last question.ask returned answer and answer == result }
+
   listing = Listing { lines, first_line: draft.first_exclusion_line(matrix.axes) }
   list = rule_list.read(matrix.axes, lines) catch rejected {
     findings = report.rejections(listing, rejected)
@@ -107,7 +126,9 @@ fn save(path: Path, snapshot: Snapshot, file: MatrixFile, lines: [Text]) {
 pub spec fn as_output(lines: [Text]) -> [u8] { lines.flat_map(line => "{line}\n".bytes) }
 
 pub fn print_lines(lines: [Text]) {
-  claim if succeeds { io.printed() == as_output(lines) }
+  claim if succeeds {
+    io.printed() == as_output(lines) and io.with_stdout never failed
+  }
 
   io.with_stdout(add => for line in lines { add("{line}\n") })
 }
