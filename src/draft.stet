@@ -35,5 +35,8 @@ fn marked(line: Str) -> Text {
 }
 
 pub fn exclusions_in(edited: Str) -> List<Text> {
+  // Only the program's own lines are dropped.
+  claim result == edited.lines().filter(line => not line.starts_with(marker))
+
   edited.lines().filter(line => not line.starts_with(marker)).map(line => copy line)
 }

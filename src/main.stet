@@ -3,6 +3,7 @@ import file_changes
 import io
 import system
 import user
+import ./draft
 import ./exclusions
 import ./matrix { Job, Matrix, has_no_repeats, is_job }
 import ./matrix_file { MatrixFile }
@@ -12,12 +13,31 @@ import ./rule_list
 import ./session
 import ./syntax
 
-// The matrix is saved only if the last answer was to accept these very lines.
-claim before session.save(_, _, _, lines) {
-  last session.review_and_ask(_, reviewed, _) returned :accept and reviewed == lines
+// The matrix is saved only if the last answer was to accept these very lines, with its own axes.
+claim before session.save(_, _, file, lines) {
+  last session.review_and_ask(expanded, reviewed, _) returned :accept
+    and reviewed == lines
+    and expanded.axes == file.axes
 }
 
 claim before session.save(_, _, _, _) { last question.ask returned :accept }
+
+// They're the lines that the editor was last closed with.
+claim before session.save(_, _, _, lines) {
+  last user.any_editor returned :saved(edited) and lines == draft.exclusions_in(edited)
+}
+
+// The save is to the file that was read, and is made only if that still has the bytes that the axes
+// came from.
+claim before session.save(path, snapshot, file, _) {
+  last file_changes.snapshot(read_from, _) returned seen
+    and read_from == path
+    and seen.bytes == snapshot.bytes
+    and snapshot.bytes is some(bytes)
+    and last matrix_file.parse(text) returned parsed
+    and text.bytes == bytes
+    and parsed == file
+}
 
 // A rule that names an unknown axis or value is never saved.
 claim before session.save(_, _, file, lines) {

@@ -14,6 +14,7 @@ pub type MatrixFile {
   line_ending: Text,
 }
   claim is_unambiguous(@axes)
+  claim @line_ending == "\n" or @line_ending == "\r\n"
 
 pub type FormatError = bad_axis(Int, syntax.AxisError) | repeated_axis(Int, Text) | no_axes
 
@@ -36,18 +37,40 @@ spec fn declare_all(lines: [Str], axes: [Axis]) -> Bool {
   axes.size == written.size and every at, line in written { syntax.declares(line, axes[at]) }
 }
 
+// The head is the text as far as the end of the divider's line, byte for byte. If the text runs out
+// first, all of it is kept, and only what's missing is added.
+spec fn is_head(head: [u8], text: Str, ending: [u8]) -> Bool {
+  above = divider_position(text.lines())
+  finished = if text.ends_with("\n") { text.bytes } else { text.bytes + ending }
+  if above == text.lines().size {
+    head == finished + ending + divider + ending
+  } else if text.bytes.count_of('\n') > above {
+    text.starts_with(head) and head.ends_with("\n") and head.count_of('\n') == above + 1
+  } else {
+    head == finished
+  }
+}
+
+proof fn each_line_feed_ends_a_line(text: [u8]) {
+  claim text.count_of('\n') <= text.line_list().size
+}
+
 pub fn parse(text: Str) -> MatrixFile {
   // The axes are all that's above the divider, and the exclusions are all that's below it.
   spec all = text.lines()
   spec above = divider_position(all)
   claim if succeeds { declare_all(all[..above], result.axes) }
   claim if succeeds { result.exclusions == all[min(above + 1, all.size)..] }
+  claim if succeeds {
+    result.original == text and is_head(result.head, text, result.line_ending)
+  }
 
   // The text is split just once, since each call of `lines` drops a leading byte order mark.
   lines = text.lines()
   divider_at = lines.find_where(line => is_divider(line)) else lines.size
   has_divider = divider_at < lines.size
 
+  proof each_line_feed_ends_a_line(text)
   var head = copy first_lines(text, divider_at + 1)
   line_ending = if head.contains("\r\n") { "\r\n" } else { "\n" }
   if not head.ends_with("\n") { head.add(line_ending) }
@@ -66,8 +89,17 @@ fn is_divider(line: Str) -> Bool { syntax.without_comment(line) == divider }
 
 // Keeps their line endings. It's the whole text if that has fewer lines.
 fn first_lines(text: Str, count: Size) -> Str {
+  require count > 0
+  claim if text.bytes.count_of('\n') >= count {
+    text.starts_with(result) and result.ends_with("\n") and result.bytes.count_of('\n') == count
+  } else {
+    result == text
+  }
+
   var seen = 0
   for at, byte in text.bytes {
+    invariant seen == text.bytes[..at].count_of('\n') and seen < count
+
     if byte != '\n' { continue }
     seen += 1
     if seen == count { return text[..at + 1] }
@@ -100,6 +132,13 @@ pub fn MatrixFile.first_exclusion_line(self) -> Int { @head.count("\n") + 1 }
 
 // Returns the file's new contents.
 pub fn MatrixFile.with_exclusions(self, lines: [Text]) -> Text {
+  claim result
+    == if lines == @exclusions {
+      @original.bytes
+    } else {
+      @head.bytes + lines.flat_map(line => line.bytes + @line_ending.bytes)
+    }
+
   if lines == @exclusions { return @original }
 
   var text = copy @head

@@ -32,6 +32,8 @@ fn ending(status: exec.ExitStatus) -> Text {
 
 // `snapshot` has the bytes that `file` was read from.
 pub fn run(path: Path, snapshot: Snapshot, file: MatrixFile) -> Outcome {
+  claim if succeeds { (result is :saved) == (save returned _) }
+
   var lines = copy file.exclusions
   outcome = edit_and_save(path, snapshot, file, edit lines) catch e {
     hand_back_edits(file, lines)
@@ -120,6 +122,13 @@ fn review_and_ask(matrix: Matrix, lines: [Text], edit findings: List<Text>) -> C
 }
 
 fn save(path: Path, snapshot: Snapshot, file: MatrixFile, lines: [Text]) {
+  claim never uses files except [Snapshot.replace_if_unchanged]
+  claim before Snapshot.replace_if_unchanged(seen, saved_to, bytes, _) {
+    seen.bytes == snapshot.bytes and saved_to == path and bytes == file.with_exclusions(lines).bytes
+  }
+
+  claim if succeeds { Snapshot.replace_if_unchanged returned _ }
+
   snapshot.replace_if_unchanged(path, file.with_exclusions(lines))
 }
 
