@@ -11,9 +11,20 @@ pub table Choice | label: Str {
   quit           | "Quit without saving"
 }
 
+spec fn is_acceptance(line: [u8]) -> Bool {
+  answer = line.utf8_lossy().trim().lower_ascii()
+  answer == "a" or answer == "accept"
+}
+
 // Esc, Ctrl-C and the end of the input all mean quit.
 pub fn ask(choices: [Choice]) -> Choice {
   claim if succeeds { result is :quit or choices.has(result) }
+
+  // Nothing is accepted by default. It was picked in the menu, or else it was the last line typed.
+  claim if succeeds and result is :accept {
+    (last prompt.Menu.select returned some(picked) and choices.get(picked) == Choice.accept)
+      or (last io.read_stdin_line returned some(line) and is_acceptance(line))
+  }
 
   picked = from_menu(choices) catch e {
     match e {
