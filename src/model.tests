@@ -1,0 +1,127 @@
+// A plain model of the report, which follows SPEC.md and works on the words themselves. It calls
+// none of the program's code.
+
+type ValueCount = Int where 1 <= it <= 3
+
+// How many values each axis has.
+pub type Shape = List<ValueCount> where 1 <= it.size <= 5
+
+// The axes share their values, and some names begin with others, so that a mix-up shows.
+const names: List<Text> = ["os", "os2", "node", "c#", "cpu arch"]
+const values: List<Text> = ["1", "10", "x=y"]
+
+pub data Pick { axis: u8, value: u8 }
+type Picks = List<Pick> where 1 <= it.size <= 6
+
+// Random rules seldom cover each other, so `narrower` adds a condition to the rule before it.
+pub type Line = rule(Picks) | narrower(Pick) | explained(Pick) | comment | blank
+
+// Each condition is a word such as "os=1". A comment or a blank line has none.
+pub data WrittenLine { text: Text, words: List<Text> }
+
+pub fn axis_lines(shape: [Int]) -> List<Text> {
+  List.filled_by(shape.size, at => "{names[at]}: {values[..shape[at]].join(", ")}")
+}
+
+fn word_for(shape: [Int], pick: Pick) -> Text {
+  axis = Int(pick.axis) % shape.size
+  "{names[axis]}={values[Int(pick.value) % shape[axis]]}"
+}
+
+pub fn write_out(shape: [Int], lines: [Line]) -> List<WrittenLine> {
+  var written = List<WrittenLine>(), previous = List<Text>()
+  for line in lines {
+    words: List<Text> = match line {
+      :rule(picks) => picks.map(pick => word_for(shape, pick))
+      :narrower(pick) => previous + [word_for(shape, pick)]
+      :explained(pick) => [word_for(shape, pick)]
+      :comment | :blank => []
+    }
+
+    text = match line {
+      :rule(_) | :narrower(_) | :blank => words.join(", ")
+      :explained(_) => "  {words.join(", ")}  # not os=10"
+      :comment => "# os=1"
+    }
+
+    if not words.is_empty() { previous = words }
+    written.push(WrittenLine { text, words })
+  }
+
+  written
+}
+
+// Generated lists are short, so this makes a long one.
+pub fn many_lines(count: Size) -> List<Line> {
+  List.filled_by(count, at => {
+    picks =
+      List.filled_by(3 + at % 4, i => Pick { axis: u8.wrap(at + i), value: u8.wrap(at * i / 7) })
+    match at % 7 {
+      1 => Line.narrower(picks[1])
+      3 => Line.comment
+      5 => Line.blank
+      else => Line.rule(picks)
+    }
+  })
+}
+
+fn all_jobs(shape: [Int]) -> List<List<Text>> {
+  count = shape.last() else return [[]]
+  name = names[shape.size - 1]
+  all_jobs(shape[..shape.size - 1])
+    .flat_map(job => values[..count].map(value => job + ["{name}={value}"]))
+}
+
+fn is_within(fewer: [Text], more: [Text]) -> Bool { fewer.all(word => more.has(word)) }
+
+fn is_removed(job: [Text], lines: [WrittenLine]) -> Bool {
+  lines.any(line => not line.words.is_empty() and is_within(line.words, job))
+}
+
+pub fn remaining_jobs(shape: [Int], lines: [WrittenLine]) -> List<Text> {
+  all_jobs(shape).filter(job => not is_removed(job, lines)).map(job => job.join(", "))
+}
+
+data NumberedRule { number: Int, words: List<Text> }
+
+fn NumberedRule.cited(self) -> Text { "line {@number}: {@words.join(", ")}" }
+
+fn NumberedRule.covers(self, other: NumberedRule) -> Bool {
+  is_within(@words, other.words) and (@number < other.number or not is_within(other.words, @words))
+}
+
+pub fn expect_report(report: [Str], shape: [Int], lines: [WrittenLine], first_line: Int) {
+  jobs = all_jobs(shape)
+  rules = List
+    .filled_by(lines.size, at => NumberedRule { number: first_line + at, words: lines[at].words })
+    .filter(rule => not rule.words.is_empty())
+  var dead = List<NumberedRule>(), covered = List<NumberedRule>(), kept = List<NumberedRule>()
+  for rule in rules {
+    if not jobs.any(job => is_within(rule.words, job)) {
+      dead.push(rule)
+    } else if rules.any(other => other.covers(rule)) {
+      covered.push(rule)
+    } else {
+      kept.push(rule)
+    }
+  }
+
+  removed = jobs.filter(job => is_removed(job, lines))
+  var expected: List<Text> = ["Removed jobs: {removed.size}"]
+  for job in removed { expected.push("  {job.join(", ")}") }
+  expected.push("Dead rules: {dead.size}")
+  for rule in dead { expected.push("  {rule.cited()}") }
+  expected.push("Covered rules: {covered.size}")
+  for rule in covered {
+    expected.push("  {rule.cited()}")
+
+    // Several kept rules may cover this one, and the spec doesn't say which to name.
+    allowed =
+      kept.filter(other => other.covers(rule)).map(other => "    covered by {other.cited()}")
+    named = report.get(expected.size) else ""
+    expected.push(allowed.first_where(line => line == named) else allowed[0])
+  }
+
+  expected.push("Remaining jobs: {jobs.size - removed.size} of {jobs.size}")
+  expect report.join("\n") == expected.join("\n")
+}
