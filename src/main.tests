@@ -3,6 +3,7 @@ import server/scenarios {
   CommandResult, HostProcess, becomes_true, check_all_or_nothing, read_file, run_command,
   start_command, write_file,
 }
+import ./model { Line, Shape, WrittenLine }
 
 const axes = "os: linux, macos\narch: x64, arm64\n\n[exclude]\n"
 const original = "{axes}# no runners\nos=macos, arch=x64\n"
@@ -75,6 +76,99 @@ test "the editor reopens with the last edit and its findings, until it's accepte
     expect read_file("shown4") is none
     expect read_file("matrix") == "{axes}os=macos\n"
   })
+}
+
+// What the maintainer does while the editor is open.
+type Edit = replace_all(List<Line>) | add(Line) | add_unknown | leave
+type Edits = List<Edit> where 1 <= it.size <= 4
+
+const unknown = WrittenLine { text: "os=1, os=2", words: ["os=1", "os=2"] }
+
+fn as_text(lines: [WrittenLine]) -> Text { lines.map(line => "{line.text}\n").join("") }
+
+// The editor has the axes and five more lines above the rules.
+fn first_line(shape: [Int]) -> Int { shape.size + 6 }
+
+fn rejections(shape: [Int], lines: [WrittenLine]) -> Text {
+  var text = "Rejected rules: {lines.count(line => line == unknown)}\n"
+  for at, line in lines {
+    if line != unknown { continue }
+    text.add("  line {first_line(shape) + at}: {unknown.text}\n")
+    text.add("    the axis \"os\" has no value \"2\"\n")
+  }
+
+  text
+}
+
+// The output has one report for each round, and nothing else.
+fn expect_reports(output: Str, shape: [Int], rounds: [List<WrittenLine>]) {
+  var rest = output
+  for lines in rounds {
+    if lines.has(unknown) {
+      rest = rest.strip_prefix(rejections(shape, lines)) else panic("wrong rejections in {rest}")
+    } else {
+      (before, some(after)) = rest.cut_text("Remaining jobs") else panic("no report in {rest}")
+      (totals, some(next)) = after.cut('\n') else panic("the last line is unfinished")
+      report = "{before}Remaining jobs{totals}"
+      model.expect_report(report.lines(), shape, lines, first_line(shape))
+      rest = next
+    }
+  }
+
+  expect rest == ""
+}
+
+// Makes each edit in turn, gives the last answer, and checks every report and then the file.
+fn expect_model_session(shape: [Int], at_first: [Line], edits: [Edit], accepts: Bool) {
+  head = "# CI\n{model.axis_lines(shape).join("\n")}\n\n[exclude]\n"
+  before = model.write_out(shape, at_first)
+  write_file("matrix", head + as_text(before))
+
+  var rounds: List<List<WrittenLine>> = [before]
+  for at, change in edits {
+    lines = match change {
+      :replace_all(typed) => model.write_out(shape, typed)
+      :add(line) => rounds[at] + model.write_out(shape, [line])
+      :add_unknown => rounds[at] + [unknown]
+      :leave => rounds[at]
+    }
+
+    if change is not :leave { write_file("typed{at + 1}", as_text(lines)) }
+    rounds.push(lines)
+  }
+
+  answers = "e\n".repeat(edits.size - 1) + if accepts { "a\n" } else { "q\n" }
+  ran = run_command("matrix", input: answers)
+  expect_reports(ran.stdout, shape, rounds[1..])
+
+  // Each time, the editor had the last edit at the line numbers that the reports give.
+  for at, lines in rounds[..edits.size] {
+    below_header = shown(at + 1).lines()[first_line(shape) - 1..]
+    expect below_header.first_items(lines.size).map(line => "{line}\n").join("") == as_text(lines)
+    expect below_header[lines.size..].all(line => line.starts_with("#|"))
+  }
+
+  is_saved = accepts and not rounds[edits.size].has(unknown)
+  after = if is_saved { rounds[edits.size] } else { before }
+  expect ran.exit_code == if is_saved { 0 } else { 1 }
+  expect read_file("matrix") == head + as_text(after)
+  expect run_command("--jobs matrix")
+    == CommandResult { stdout: model.remaining_jobs(shape, after).map(job => "{job}\n").join("") }
+}
+
+test "a whole session agrees with a plain model" (
+  shape: Shape,
+  at_first: List<Line>,
+  edits: Edits,
+  accepts: Bool,
+) with scenarios {
+  with_tool(() => expect_model_session(shape, at_first, edits, accepts))
+}
+
+test "a list of over a thousand lines is reported and saved in full" with scenarios {
+  with_tool(
+    () => expect_model_session([3, 2, 2, 1, 2], [], [:replace_all(model.many_lines(1100))], true)
+  )
 }
 
 test "nothing is saved without acceptance" with scenarios {

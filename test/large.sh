@@ -1,5 +1,5 @@
 #!/bin/sh
-# Reviews a matrix of a million jobs, with 201 rules.
+# Reviews a matrix of a million jobs, with 201 rules, and then a list of 10,000 rules.
 set -eu
 digits='0 1 2 3 4 5 6 7 8 9'
 
@@ -25,3 +25,16 @@ Remaining jobs: 900000 of 1000000
 END
 [ "$(grep -c '^  a=0, ' report)" -eq 100000 ]
 [ "$("$PROGRAM" --jobs matrix | grep -c '^a=[1-9], ')" -eq 900000 ]
+
+{
+  printf 'a: 0, 1\nb: 0, 1\n[exclude]\n'
+  yes 'a=0, b=0
+a=0, a=1' | head -n 9999
+  echo a=0
+} > long
+
+echo accept | VISUAL='echo b=1 >>' "$PROGRAM" long > report
+[ "$(grep -c '^  line [0-9]*: a=0, a=1$' report)" -eq 4999 ]
+[ "$(grep -cx '    covered by line 10007: a=0' report)" -eq 5000 ]
+[ "$(wc -l < long)" -eq 10004 ]
+[ "$("$PROGRAM" --jobs long)" = 'a=1, b=0' ]
