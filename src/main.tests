@@ -23,12 +23,13 @@ fn with_tool(scene: fn()) {
 }
 
 // The Nth time that it's opened, it keeps what it was shown in shownN, and saves typedN instead. If
-// there's no typedN, it changes nothing.
+// there's no typedN, it changes nothing. If there's a failsN, it fails.
 fn fake_editor() {
   name = io.list_names("/tmp").first_where(each => each.ends_with(".conf")) else panic("no draft")
   var round = 1
   while io.exists("./shown{round}") { round += 1 }
   io.save("./shown{round}", io.read("/tmp/{name}"))
+  if io.exists("./fails{round}") { fail io.error("./fails{round}", :invalid) }
   if io.exists("./typed{round}") { io.save("/tmp/{name}", io.read("./typed{round}")) }
 }
 
@@ -214,6 +215,18 @@ test "it says so if no editor is set" with scenarios {
   })
 }
 
+test "if the editor fails when it's reopened, the earlier edit is printed and not saved"
+    with scenarios {
+  with_tool(() => {
+    will_type(["os=linux\n"])
+    write_file("fails2", "")
+    ran = run_command("matrix", input: "e\na\n")
+    expect ran.exit_code == 2
+    expect ran.stderr.ends_with("were:\nos=linux\nexclusions: the editor exited with code 1\n")
+    expect read_file("matrix") == original
+  })
+}
+
 test "edits that aren't accepted are printed" with scenarios {
   with_tool(() => {
     will_type(["# an hour's work\nos=linux\n"])
@@ -303,9 +316,15 @@ test "a file that isn't a matrix is refused" with scenarios {
   with_tool(() => {
     write_file("twice", "os: a\nos: b\n")
     write_file("binary", [0xff])
+    write_file("empty", "")
+    write_file("values", "# CI\nos: a, b, a\n")
+    write_file("undivided", "os: a\nos=a\n")
     for (name, message) in [
       ("absent", `"absent": no such file or folder`),
       ("twice", `line 2: there's already an axis "os"`),
+      ("empty", "there are no axes"),
+      ("values", `line 2: the value "a" is listed twice`),
+      ("undivided", `line 2: expected an axis, as in "os: linux, macos", or the line [exclude]`),
       ("binary", `"binary": it isn't UTF-8 text`),
     ] {
       expect run_command(name) == CommandResult { exit_code: 2, stderr: "exclusions: {message}\n" }

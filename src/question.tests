@@ -26,6 +26,18 @@ test "the menu takes keys" with scenarios {
   })
 }
 
+test "the menu has only the choices that are offered" with scenarios {
+  scenarios.run(main, autostart: false, () => {
+    (keys, expected) = each(("\r", "edit_again"), ("\u{1b}[B\r", "quit"))
+    process = start_command("rejected", has_terminal: true)
+    expect becomes_true(1s, () => process.terminal_output().contains("Quit without saving"))
+    process.type_text(keys)
+    expect process.wait_for_exit(5s) == 0
+    expect process.terminal_output().trim().ends_with(expected)
+    expect not process.terminal_output().contains("Accept")
+  })
+}
+
 test "without a terminal, it asks until a line names a choice" with scenarios {
   scenarios.run(main, autostart: false, () => {
     expect run_command("", input: "a\n").stdout == "accept\n"
