@@ -27,16 +27,23 @@ claim before session.save(_, _, _, lines) {
   last user.any_editor returned :saved(edited) and lines == draft.exclusions_in(edited)
 }
 
-// The save is to the file that was read, and is made only if that still has the bytes that the axes
-// came from.
-claim before session.save(path, snapshot, file, _) {
-  last file_changes.snapshot(read_from, _) returned seen
-    and read_from == path
-    and seen.bytes == snapshot.bytes
-    and snapshot.bytes is some(bytes)
+// The matrix is all that was read from its file.
+spec fn was_read(file: MatrixFile) -> Bool {
+  last file_changes.snapshot returned seen
+    and seen.bytes is some(bytes)
     and last matrix_file.parse(text) returned parsed
     and text.bytes == bytes
     and parsed == file
+}
+
+claim before print_jobs(file) { was_read(file) }
+
+// The save is to that same file, and is made only if it still has the bytes that were read.
+claim before session.save(path, snapshot, file, _) {
+  was_read(file)
+    and last file_changes.snapshot(read_from, _) returned seen
+    and read_from == path
+    and seen.bytes == snapshot.bytes
 }
 
 // A rule that names an unknown axis or value is never saved.
