@@ -84,6 +84,7 @@ fn broadest_cover(rules: [Rule], narrow: Size) -> Size? {
 
   var best = narrow
   for at, rule in rules {
+    // The best so far is the rule itself, until one is found that covers it.
     invariant best == narrow or covers(rules, best, narrow)
 
     // Covering is transitive, so a rule that was passed over can't cover a later best, and one pass

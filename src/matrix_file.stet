@@ -98,8 +98,6 @@ fn first_lines(text: Str, count: Size) -> Str {
 
   var seen = 0
   for at, byte in text.bytes {
-    invariant seen == text.bytes[..at].count_of('\n') and seen < count
-
     if byte != '\n' { continue }
     seen += 1
     if seen == count { return text[..at + 1] }

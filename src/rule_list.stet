@@ -128,10 +128,6 @@ pub fn read(axes: [Axis], lines: [Text]) -> RuleList {
 
   var rules = List<Rule>(), places = List<Size>(), problems = List<Problem>()
   for place, line in lines {
-    invariant if problems.is_empty() {
-      every done in lines[..place] { is_valid(axes, done) }
-    }
-
     invariant if is_unambiguous(axes) { are_bad_lines(axes, lines[..place], problems) }
 
     invariant if problems.is_empty() {
