@@ -40,22 +40,47 @@ comment. The report on that file, with the editor's line numbers, is:
 The whole matrix is expanded in memory. A million jobs and 200 rules take about a second and 200 MB.
 
 ## What's proved
-For any axes and rules, once they've been read from their text:
-- The jobs that remain are exactly the full product minus those that a rule matches. The removed
+These hold for any file and any edit. None of them says that a run finishes, or has enough memory.
+
+Reading:
+- Each line above `[exclude]` that isn't blank or a comment gives one axis, with all of its values,
+  and no axis or value is there twice. The exclusions are all of the lines below.
+- Each of those that isn't blank or a comment gives one rule, with just the conditions written there.
+- A line is rejected exactly when one of its conditions isn't a known axis with a value of its own.
+
+Jobs and verdicts:
+- The jobs that remain are exactly the full product minus those that some line matches. The removed
   jobs are exactly the rest, and neither list has a job twice.
 - A rule is judged dead exactly when it matches no job.
 - A rule is judged covered only by another whose conditions are a subset of its own, and which
   matches every job that it does. That other rule is neither dead nor covered.
 - Deleting all the dead and covered rules at once brings no job back.
 
-For any run:
-- Exclusions are saved only if your last answer was to accept those same lines, and each axis and
-  value that they name is known. That's checked after every edit, and the proof is that no save gets
-  around the check. Apart from that save and the editor's draft, the program writes no file.
+Printing:
+- The report has those removed jobs, dead rules and covered rules, with their counts and each
+  "covered by" line, and nothing else. Each rule is quoted from the line that it was read from.
+- If `--jobs` succeeds, it has printed each remaining job once, and nothing else.
+
+Saving:
+- Accepting is offered only after the whole report on those lines has gone to standard output, with
+  no failure to write it.
+- A save happens only if your last answer was to accept, by the menu or by typing `a` or `accept`.
+- It has the lines that were reported on, which are all that you left in the editor, apart from those
+  that begin with `#|`. Above them are the file's own bytes as far as `[exclude]`, which is added if
+  it's missing. If the lines haven't changed, it has the file's own bytes throughout.
+- Each axis and value in the saved rules is known. That's checked after every edit, and the proof is
+  that no save gets around the check.
+- The save goes to the file that was read, by a call that first compares the file with the bytes that
+  were read. Apart from that save and the editor's draft, the program writes no file.
 
 ## What's only tested
-- Reading the file and splitting a rule into its conditions, and that good rules aren't rejected.
-- The printed report, which is compared with a plain model on generated rules, and `--jobs`.
-- The text in the editor, and turning your keys into an answer.
-- That a save writes the accepted lines, leaves the axes as they were, is all or nothing in a crash,
-  and is refused if the file changed meanwhile.
+Whole sessions are compared with a plain model, on generated axes, rules, comments and edits. That
+and other tests cover what the proofs leave out:
+- That a good file isn't refused, that a bad name is, and that accepting does lead to a save.
+- The text in the editor, and that a report's line numbers are the editor's.
+- The wording of rejections and errors, the exit codes, and printing the edits that weren't saved.
+- That the menu's labels and keys pick the choices that they should.
+- That a saved file reads back with the same axes and rules.
+- That a save is all or nothing in a crash, and that the comparison refuses it if the file changed.
+  Two runs of this tool take turns, but another program's write in the instant between the
+  comparison and the save can be lost.
