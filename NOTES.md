@@ -25,7 +25,7 @@
   also called covered. Dead and covered rules are only advice, and can be accepted.
 - Names and values are compared exactly, apart from spaces around them. They can't be empty or have
   a comma or a control character, and an axis's name can't have `=` or `:`.
-- A byte order mark is ignored only at the very start of the file. Anywhere else it's part of a name.
+- A byte order mark is dropped only at the start of the file, and not from a name or a value below.
 - A file with no axes, or with an axis or a value listed twice, is refused before the editor opens.
   A bad rule in the file isn't, so that it can be mended.
 - While any rule is rejected, only the rejections are reported, and accepting isn't offered.
