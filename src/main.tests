@@ -1,6 +1,6 @@
 // These tests run the real main on a simulated machine.
 import server/scenarios {
-  CommandResult, HostProcess, becomes_true, check_all_or_nothing, read_file, run_command,
+  CommandResult, HostProcess, becomes_true, check_all_or_nothing, main_host, read_file, run_command,
   start_command, write_file,
 }
 import ./model { Line, Shape, WrittenLine }
@@ -239,6 +239,24 @@ fn start_until_asked() -> HostProcess {
   process = start_command("matrix", has_terminal: true)
   expect becomes_true(5s, () => process.terminal_output().contains("Accept and save"))
   process
+}
+
+fn temp_files() -> List<Text> {
+  main_host()
+    .edit_disk(disk => disk.files.keys())
+    .filter(path => path.starts_with("/tmp/") and path != "/tmp/other")
+    .map(path => read_file(path) else panic("it was just listed"))
+}
+
+test "an edit outlives a terminal that's closed at the question" with scenarios {
+  with_tool(() => {
+    will_type(["# an hour's work\nos=linux\n"])
+    process = start_until_asked()
+    process.signal(:hup)
+    expect process.wait_for_exit(10s) is not none
+    expect read_file("matrix") == original
+    expect temp_files() == ["# an hour's work\nos=linux\n"]
+  })
 }
 
 test "of two maintainers at once, the second to accept overwrites nothing" with scenarios {
