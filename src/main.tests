@@ -1,4 +1,5 @@
 // These tests run the real main on a simulated machine.
+import tasks
 import server/scenarios {
   CommandResult, HostProcess, becomes_true, check_all_or_nothing, main_host, read_file, run_command,
   start_command, write_file,
@@ -256,6 +257,24 @@ test "an edit outlives a terminal that's closed at the question" with scenarios 
     expect process.wait_for_exit(10s) is not none
     expect read_file("matrix") == original
     expect temp_files() == ["# an hour's work\nos=linux\n"]
+  })
+}
+
+test "however a run is stopped, its last edit is left in a file" with scenarios {
+  with_tool(() => {
+    last_edit = each("# second\narch=x64\n", "# rejected\nos=beos\n")
+    will_type(["os=linux\n", last_edit])
+    has_terminal = each(true, false)
+    process = start_command("matrix", has_terminal: has_terminal)
+    expect becomes_true(5s, () => process.stdout().contains("Remaining jobs"))
+    process.type_text(if has_terminal { "e\r" } else { "e\n" })
+    expect becomes_true(5s, () => read_file("shown2") is not none)
+    _ = tasks.sleep(1s)
+
+    process.signal(each(:int, :term, :hup, :quit, :kill))
+    expect process.wait_for_exit(10s) is not none
+    expect read_file("matrix") == original
+    expect temp_files() == [last_edit]
   })
 }
 

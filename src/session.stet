@@ -58,6 +58,12 @@ fn edit_and_save(
   file: MatrixFile,
   edit lines: List<Text>,
 ) -> Outcome {
+  // An edit is on the disk before it's reported on, so no way of stopping the run can lose it.
+  claim before review_and_ask(_, reviewed, _) {
+    reviewed == file.exclusions
+      or (last io.save_private(_, kept) returned _ and kept == as_output(reviewed))
+  }
+
   // This comes before any editing, so that a matrix too large for memory costs nobody their work.
   matrix = Matrix.new(file.axes)
 

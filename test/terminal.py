@@ -1,18 +1,24 @@
 #!/usr/bin/env python3
 # Drives the built program on a real terminal, with an editor that reads from that terminal too.
-import os, pathlib, pty, select, sys
+import os, pathlib, pty, select, signal, sys
 
 AXES = "os: linux, macos\narch: x64, arm64\n[exclude]\n"
 EDITOR = """edit() { printf 'type a rule:'; read -r rule; echo "$rule" > "$1"; }; edit"""
 matrix = pathlib.Path("matrix")
 matrix.write_text(AXES)
-
-pid, terminal = pty.fork()
-if pid == 0:
-    program = os.environ["PROGRAM"]
-    os.execve(program, [program, "matrix"], {**os.environ, "VISUAL": EDITOR, "TERM": "xterm"})
+temp = pathlib.Path("temp").resolve()
+temp.mkdir()
 
 unread = b""
+
+
+def start():
+    pid, terminal = pty.fork()
+    if pid == 0:
+        program = os.environ["PROGRAM"]
+        settings = {"VISUAL": EDITOR, "TERM": "xterm", "TMPDIR": str(temp)}
+        os.execve(program, [program, "matrix"], {**os.environ, **settings})
+    return pid, terminal
 
 
 def wait_for(text):
@@ -29,6 +35,7 @@ def answer(prompt, keys):
     os.write(terminal, keys.encode())
 
 
+pid, terminal = start()
 answer("type a rule:", "os=beos\r")
 wait_for('the axis "os" has no value "beos"')
 answer("Quit without saving", "\r")  # Accepting isn't offered, so this edits again.
@@ -45,3 +52,13 @@ answer("Quit without saving", "\r")
 wait_for("Saved.")
 assert os.waitpid(pid, 0)[1] == 0
 assert matrix.read_text() == AXES + "os=macos, arch=x64\n"
+
+# Ctrl-C in the middle of a long report ends the run, and the edit is left in a file.
+LARGE = "".join(f"{axis}: 0, 1, 2, 3, 4, 5, 6, 7, 8, 9\n" for axis in "abcde")
+matrix.write_text(LARGE)
+pid, terminal = start()
+answer("type a rule:", "a=0  # my work\r")
+answer("Removed jobs: 10000", "\x03")
+assert os.waitstatus_to_exitcode(os.waitpid(pid, 0)[1]) == -signal.SIGINT
+assert matrix.read_text() == LARGE
+assert [path.read_text() for path in temp.iterdir()] == ["a=0  # my work\n"]
