@@ -19,6 +19,7 @@
 5. A rule that names an unknown axis or value is never saved.
 6. My file changes only after I accept, and then has the rules that I was shown a report for.
 7. A save never alters the axes, and is refused if somebody else changed the file while I was editing.
+8. Once the report on an edit has begun, no way of ending the run loses that edit.
 
 ## Other rules
 - Of rules with the same conditions, only the later ones are called covered. A dead rule is never
@@ -36,4 +37,6 @@
 - Esc, Ctrl-C and the end of the input mean quit. With no terminal, the answer is read from a line
   of standard input: `a`, `e` or `q`, or `accept`, `edit` or `quit`.
 - If the editor exits with an error, nothing is saved, and any draft that it wrote is named.
-- After a quit or a failure, the last edit is printed on standard error, so that it isn't lost.
+- After a quit or a failure, the last edit is printed on standard error.
+- The copy of an edit is named on standard error each time it's written, and only its owner can read
+  it. If it can't be written, the run fails. Later runs don't open or remove it.

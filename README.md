@@ -11,6 +11,9 @@ that a broader one already covers. You then accept, edit again or quit. Only acc
 It exits with 0 if it saved or printed the jobs, with 1 if you quit or `--jobs` met a rejected rule,
 and with 2 for any other trouble.
 
+Until an edit is saved, a copy of it is kept in `exclusions-….txt`, in $TMPDIR or else /tmp. If you
+quit, press Ctrl-C or lose the terminal, it's still there.
+
 ## The matrix file
 This is example.matrix:
 
@@ -71,7 +74,10 @@ Saving:
 - Each axis and value in the saved rules is known. That's checked after every edit, and the proof is
   that no save gets around the check.
 - The save goes to the file that was read, by a call that first compares the file with the bytes that
-  were read. Apart from that save and the editor's draft, the program writes no file.
+  were read. Apart from that save, the editor's draft and the copy of your edit, the program writes
+  no file.
+- Changed rules are written to that copy before they're reported on, and it's removed only after
+  they've been saved.
 
 ## What's only tested
 Whole sessions are compared with a plain model, on generated axes, rules, comments and edits. That
@@ -79,6 +85,7 @@ and other tests cover what the proofs leave out:
 - That a good file isn't refused, that a bad name is, and that accepting does lead to a save.
 - The text in the editor, and that a report's line numbers are the editor's.
 - The wording of rejections and errors, the exit codes, and printing the edits that weren't saved.
+- That the copy of an edit is in the temporary folder, and outlives a run that's stopped.
 - That the menu's labels and keys pick the choices that they should.
 - That a saved file reads back with the same axes and rules.
 - That a save is all or nothing in a crash, and that the comparison refuses it if the file changed.

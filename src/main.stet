@@ -3,6 +3,7 @@ import file_changes
 import io
 import system
 import user
+import ./backup { Backup }
 import ./draft
 import ./exclusions
 import ./matrix { Job, Matrix, has_no_repeats, is_job }
@@ -51,8 +52,14 @@ claim before session.save(_, _, file, lines) {
   every line in lines { rule_list.is_valid(file.axes, line) }
 }
 
-// Apart from the editor's own file, nothing else is written.
-claim never uses files except [files.read, user.any_editor, session.save]
+// Apart from the editor's own file and the backup of the edit, nothing else is written.
+claim never uses files except [
+  files.read,
+  user.any_editor,
+  session.save,
+  Backup.keep,
+  Backup.discard,
+]
 
 // Opens a test matrix's exclusions in your editor, reports on them, and saves them if you accept.
 data Options {

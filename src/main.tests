@@ -45,7 +45,11 @@ fn shown(round: Int) -> Text {
 test "the editor shows the axes above the rules, and accepting saves the edit" with scenarios {
   with_tool(() => {
     will_type(["# slow\narch=arm64\nos=linux, arch=arm64\nos=linux, os=macos\n"])
-    expect run_command("matrix", input: "a\n") == CommandResult {
+    ran = run_command("matrix", input: "a\n")
+    (notice, some(asked)) = ran.stderr.cut('\n') else panic("nothing is asked")
+    expect notice.starts_with("Until it's saved, your edit is kept in /tmp/exclusions-")
+    expect temp_files().is_empty()
+    expect CommandResult { ..ran, stderr: asked } == CommandResult {
       stdout: """
         Removed jobs: 2
           os=linux, arch=arm64

@@ -3,6 +3,7 @@ import exec
 import file_changes { Snapshot }
 import io
 import user
+import ./backup { Backup }
 import ./draft
 import ./matrix { Matrix }
 import ./matrix_file { MatrixFile }
@@ -44,7 +45,7 @@ pub fn run(path: Path, snapshot: Snapshot, file: MatrixFile) -> Outcome {
   outcome
 }
 
-// The editor's own file is gone by now, so this is the only copy of the maintainer's work.
+// The backup has them too, unless it was the backup that failed.
 fn hand_back_edits(file: MatrixFile, lines: [Text]) {
   if lines != file.exclusions {
     io.print_error("Your edited exclusions were:\n{lines.join("\n")}")
@@ -64,12 +65,16 @@ fn edit_and_save(
       or (last io.save_private(_, kept) returned _ and kept == as_output(reviewed))
   }
 
+  claim before Backup.discard(_) { save returned _ }
+
   // This comes before any editing, so that a matrix too large for memory costs nobody their work.
   matrix = Matrix.new(file.axes)
 
+  backup = Backup.new()
   var findings = List<Text>()
   loop {
     lines = open_editor(draft.compose(matrix.axes, lines, findings))
+    if lines != file.exclusions { backup.keep(lines) }
     match review_and_ask(matrix, lines, edit findings) {
       :accept => break
       :edit_again => {}
@@ -79,6 +84,7 @@ fn edit_and_save(
 
   // Even unchanged rules are saved, since an earlier run's save may not have reached the disk.
   save(path, snapshot, file, lines)
+  backup.discard()
   :saved
 }
 

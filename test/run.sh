@@ -24,6 +24,12 @@ expect_exit 0 'echo arch=arm64 >>' accept
 [ "$("$PROGRAM" --jobs link)" = 'os=linux, arch=x64' ]
 cp original matrix
 
+# Quitting leaves the edit in the file that was named, which only its owner can read.
+expect_exit 1 'echo arch=x64 >>' quit
+backup=$(sed -n 's/.*your edit is kept in //p' err)
+printf 'os=macos\narch=x64\n' | diff - "$backup"
+ls -l "$backup" | grep -q '^-rw-------'
+
 # An editor that fails saves nothing, and one that had saved a draft doesn't lose it.
 expect_exit 2 false accept
 grep -qF 'the editor exited with code 1' err

@@ -1,0 +1,27 @@
+// A copy of the latest edit, for a run that's stopped before it can save or print it.
+import codec
+import io
+
+// It names its own file, so that a caller can't point it at the matrix.
+pub type Backup { path: Path }
+
+// The name is random, since other runs and other users share the folder. No file is made yet.
+pub fn Backup.new() -> Backup {
+  Backup { path: "{io.temp_folder()}/exclusions-{codec.hex(Random.bytes(8))}.txt" }
+}
+
+pub fn Backup.keep(self, lines: [Text]) {
+  claim if succeeds {
+    last io.save_private(_, kept) returned _ and kept == lines.flat_map(line => "{line}\n".bytes)
+  }
+
+  var text = ""
+  for line in lines { text.add("{line}\n") }
+  io.save_private(@path, text)
+  io.print_error("Until it's saved, your edit is kept in {@path}")
+}
+
+// The matrix has been saved by now, so a copy that can't be removed isn't a failure.
+pub fn Backup.discard(self) {
+  io.remove(@path, durable: false) catch e { io.print_error("Your edit's copy is left over: {e}") }
+}
