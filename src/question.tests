@@ -46,3 +46,14 @@ test "without a terminal, it asks until a line names a choice" with scenarios {
     expect run_command("rejected", input: "a\naccept\nq\n").stdout == "quit\n"
   })
 }
+
+test "without a terminal's menu, Ctrl-C means quit too" with scenarios {
+  scenarios.run(main, autostart: false, () => {
+    process = start_command("")
+    expect becomes_true(1s, () => process.stderr().contains("Quit without saving"))
+    process.type_text(each("", "a"))
+    process.signal(:int)
+    expect process.wait_for_exit(5s) == 0
+    expect process.stdout() == "quit\n"
+  })
+}
