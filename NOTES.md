@@ -34,8 +34,9 @@
   `#|` are the program's, and are dropped from the exclusions.
 - Changed exclusions are saved with CR LF if the axes have it, and `[exclude]` is added if it's
   missing. Accepting with no changes saves the same bytes.
-- Esc, Ctrl-C and the end of the input mean quit. With no terminal, the answer is read from a line
-  of standard input: `a`, `e` or `q`, or `accept`, `edit` or `quit`.
+- At the question, Esc, Ctrl-C and the end of the input mean quit. During a report, Ctrl-C ends the
+  run at once. With no terminal, the answer is read from a line of standard input: `a`, `e` or `q`,
+  or `accept`, `edit` or `quit`.
 - If the editor exits with an error, nothing is saved, and any draft that it wrote is named.
 - After a quit or a failure, the last edit is printed on standard error.
 - The copy of an edit is named on standard error each time it's written, and only its owner can read

@@ -1,6 +1,7 @@
 // Asks the maintainer what to do after a report.
 import io
 import screen_io
+import sockets
 import system
 import terminal
 import extra/prompt
@@ -47,10 +48,19 @@ fn from_plain_lines(choices: [Choice]) -> Size? {
   hints = choices.map(choice => "[{choice.label[..1].lower_ascii()}] {choice.label}")
   loop {
     io.print_error("What next? {hints.join("  ")}")
-    line = try io.read_stdin_line(system.no_limit)
+    line = try read_answer()
     answer = line.utf8_lossy().trim().lower_ascii()
     if choices.find_where(choice => choice.is_named(answer)) is some(at) { return at }
   }
+}
+
+// It's none at Ctrl-C or the end of the input.
+fn read_answer() -> List<u8>? {
+  (line, signal) = sockets.until_signal([:int], 5s, () => {
+    io.read_stdin_line(system.no_limit) catch io.Error { reason: :canceled, .. } { none }
+  })
+
+  if signal is none { line } else { none }
 }
 
 // A choice goes by its label's first letter or first word.
