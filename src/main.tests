@@ -213,6 +213,15 @@ test "accepting the same rules leaves the file's bytes alone" with scenarios {
   })
 }
 
+test "comments in the file that look like the program's own are kept" with scenarios {
+  with_tool(() => {
+    commented = "{axes}#| os    | why        |\n#| macos | no runners |\nos=macos\n"
+    write_file("matrix", commented)
+    expect run_command("matrix", input: "a\n").exit_code == 0
+    expect read_file("matrix") == commented
+  })
+}
+
 test "it says so if no editor is set" with scenarios {
   with_tool(() => {
     expect run_command("EDITOR= matrix")
