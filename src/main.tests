@@ -222,6 +222,37 @@ test "comments in the file that look like the program's own are kept" with scena
   })
 }
 
+// What a comment is made of, including all that could be mistaken for a marker or a line's edge.
+table Piece | text: Str {
+  bar       | "|"
+  hash      | "#"
+  space     | " "
+  cr        | "\r"
+  mark      | "\u{feff}"
+  heading   | "| The matrix's axes:"
+}
+
+type Comment = List<Piece> where it.size <= 3
+
+test "whatever the comments are, the editor gives back the lines that were left alone" (
+  comments: List<Comment>,
+  has_cr_lf: Bool,
+) with scenarios {
+  with_tool(() => {
+    ending = if has_cr_lf { "\r\n" } else { "\n" }
+    var before = axes.replace("\n", ending)
+    for pieces in comments {
+      before.add("#{pieces.map(piece => piece.text).join("")}{ending}")
+    }
+
+    write_file("matrix", before)
+
+    // The second round has the findings too.
+    expect run_command("matrix", input: "e\na\n").exit_code == 0
+    expect read_file("matrix") == before
+  })
+}
+
 test "it says so if no editor is set" with scenarios {
   with_tool(() => {
     expect run_command("EDITOR= matrix")
