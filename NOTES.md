@@ -30,8 +30,9 @@
 - A file with no axes, or with an axis or a value listed twice, is refused before the editor opens.
   A bad rule in the file isn't, so that it can be mended.
 - While any rule is rejected, only the rejections are reported, and accepting isn't offered.
-- The editor reopens with the last edit, and with the last findings below it. Lines that begin with
-  `#|` are the program's, and are dropped from the exclusions.
+- The editor reopens with the last edit, and with the last findings below it. The program's own
+  lines begin with a marker, and every line that does is dropped, even a newly typed one. The marker
+  is `#|`, with more bars if any of the exclusions already begins with that.
 - Changed exclusions are saved with CR LF if the axes have it, and `[exclude]` is added if it's
   missing. Accepting with no changes saves the same bytes.
 - At the question, Esc, Ctrl-C and the end of the input mean quit. During a report, Ctrl-C ends the

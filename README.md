@@ -68,9 +68,11 @@ Saving:
 - Accepting is offered only after the whole report on those lines has gone to standard output, with
   no failure to write it.
 - A save happens only if your last answer was to accept, by the menu or by typing `a` or `accept`.
-- It has the lines that were reported on, which are all that you left in the editor, apart from those
-  that begin with `#|`. Above them are the file's own bytes as far as `[exclude]`, which is added if
-  it's missing. If the lines haven't changed, it has the file's own bytes throughout.
+- It has the lines that were reported on, which are all that the editor was closed with, apart from
+  those with the program's marker. The marker is `#|`, or something longer that begins with it, and
+  is never on a line that you were given to edit.
+- Above them are the file's own bytes as far as `[exclude]`, which is added if it's missing. If the
+  editor gave back the same lines, the save has the file's own bytes throughout.
 - Each axis and value in the saved rules is known. That's checked after every edit, and the proof is
   that no save gets around the check.
 - The save goes to the file that was read, by a call that first compares the file with the bytes that
@@ -83,7 +85,8 @@ Saving:
 Whole sessions are compared with a plain model, on generated axes, rules, comments and edits. That
 and other tests cover what the proofs leave out:
 - That a good file isn't refused, that a bad name is, and that accepting does lead to a save.
-- The text in the editor, and that a report's line numbers are the editor's.
+- That the editor is shown all of your lines, unaltered, and that a report's line numbers are the
+  editor's.
 - The wording of rejections and errors, the exit codes, and printing the edits that weren't saved.
 - That the copy of an edit is in the temporary folder, and outlives a run that's stopped.
 - That the menu's labels and keys pick the choices that they should.

@@ -2,41 +2,64 @@
 import ./matrix { Axis }
 import ./syntax
 
-// Marks the lines that this program adds, so that the maintainer's own comments can be kept.
-const marker = "#|"
+// Marks the lines that this program adds. It's made longer until none of the maintainer's own
+// comments could be taken for one of those.
+fn marker_for(exclusions: [Text]) -> Text {
+  claim result.starts_with("#|") and every line in exclusions { not line.starts_with(result) }
 
-const instructions: List<Text> = [
-  "",
-  "Write one rule on each line, as AXIS=VALUE, AXIS=VALUE. It removes the jobs",
-  "that meet all of its conditions. Your own # comments are saved, but lines",
-  "that begin with {marker} aren't, so the axes can't be changed here.",
-]
-
-fn header(axes: [Axis]) -> List<Text> {
-  var lines: List<Text> = ["The matrix's axes:"]
-  for axis in axes { lines.push("  {syntax.axis_line(axis)}") }
-  lines + instructions
+  var marker = "#|"
+  while exclusions.any(line => line.starts_with(marker)) { marker.add("|") }
+  marker
 }
 
-pub fn first_exclusion_line(axes: [Axis]) -> Int { header(axes).size + 1 }
+fn instructions(marker: Str) -> List<Text> {
+  [
+    "",
+    "Write one rule on each line, as AXIS=VALUE, AXIS=VALUE. It removes the jobs",
+    "that meet all of its conditions. Your own # comments are saved, but lines",
+    "that begin with {marker} aren't, so the axes can't be changed here.",
+  ]
+}
+
+fn header(axes: [Axis], marker: Str) -> List<Text> {
+  var lines: List<Text> = ["The matrix's axes:"]
+  for axis in axes { lines.push("  {syntax.axis_line(axis)}") }
+  lines + instructions(marker)
+}
+
+// The header has as many lines whatever the marker is.
+pub fn first_exclusion_line(axes: [Axis]) -> Int { header(axes, "").size + 1 }
 
 // The findings go last, so that they don't move the lines whose numbers they give.
 pub fn compose(axes: [Axis], exclusions: [Text], findings: [Text]) -> Text {
+  marker = marker_for(exclusions)
   var text = ""
-  for line in header(axes) { text.add(marked(line)) }
-  for line in exclusions { text.add("{line}\n") }
-  for line in findings { text.add(marked(line)) }
+  for line in header(axes, marker) { text.add(marked(marker, line)) }
+  for line in exclusions { text.add(ended(line)) }
+  for line in findings { text.add(marked(marker, line)) }
   text
 }
 
-fn marked(line: Str) -> Text {
+// A CR of the line's own would be read back as part of a plain LF's line ending.
+fn ended(line: Str) -> Text {
+  if line.ends_with("\r") { "{line}\r\n" } else { "{line}\n" }
+}
+
+fn marked(marker: Str, line: Str) -> Text {
   whole = "{marker} {line}"
   "{whole.trim_end()}\n"
 }
 
-pub fn exclusions_in(edited: Str) -> List<Text> {
+// `shown` has the exclusions that the text was composed from.
+pub fn exclusions_in(edited: Str, shown: [Text]) -> List<Text> {
   // Only the program's own lines are dropped.
-  claim result == edited.lines().filter(line => not line.starts_with(marker))
+  claim result == edited.lines().filter(line => not line.starts_with(marker_for(shown)))
 
+  // A line that the maintainer left alone is never among them.
+  claim every line in edited.lines() {
+    result.has(line) or (line.starts_with("#|") and not shown.has(line))
+  }
+
+  marker = marker_for(shown)
   edited.lines().filter(line => not line.starts_with(marker)).map(line => copy line)
 }

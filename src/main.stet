@@ -25,7 +25,9 @@ claim before session.save(_, _, _, _) { last question.ask returned :accept }
 
 // They're the lines that the editor was last closed with.
 claim before session.save(_, _, _, lines) {
-  last user.any_editor returned :saved(edited) and lines == draft.exclusions_in(edited)
+  last user.any_editor returned :saved(edited)
+    and last session.open_editor(_, shown, _) returned _
+    and lines == draft.exclusions_in(edited, shown)
 }
 
 // The matrix is all that was read from its file.

@@ -362,16 +362,28 @@ test "rules aren't saved against axes that changed during the edit" with scenari
   })
 }
 
+// A run that was killed may have left its draft beside the new one.
+fn replace_drafts(text: Str) {
+  for name in io.list_names("/tmp") {
+    if name.ends_with(".conf") { io.save("/tmp/{name}", text, durable: false) }
+  }
+}
+
 test "whatever fails, the file has the old rules or the new ones" with scenarios {
-  // The editor does nothing here, since the faults would hit it too. Dropping the marked line is
-  // the change that's saved.
+  // The faults hit the editor too, so it makes its change in one step.
   scenarios.run(
     main,
     autostart: false,
-    settings: ["EDITOR=true"],
-    files: [("matrix", "{original}#| dropped\n"), ("/tmp/other", "")],
-    other_programs: _ => 0,
-    () => check_all_or_nothing("matrix", input: "a\n", ignored_files: ["/tmp"]),
+    settings: ["EDITOR=fake"],
+    files: [("matrix", original), ("/tmp/other", "")],
+    other_programs: _ => {
+      replace_drafts("os=linux\n") catch _ { return 1 }
+      0
+    },
+    () => {
+      check_all_or_nothing("matrix", input: "a\n", ignored_files: ["/tmp"])
+      expect read_file("matrix") == "{axes}os=linux\n"
+    },
   )
 }
 

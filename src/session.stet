@@ -5,7 +5,7 @@ import io
 import user
 import ./backup { Backup }
 import ./draft
-import ./matrix { Matrix }
+import ./matrix { Axis, Matrix }
 import ./matrix_file { MatrixFile }
 import ./question { Choice }
 import ./report { Listing }
@@ -34,6 +34,15 @@ fn ending(status: exec.ExitStatus) -> Text {
 // `snapshot` has the bytes that `file` was read from.
 pub fn run(path: Path, snapshot: Snapshot, file: MatrixFile) -> Outcome {
   claim if succeeds { (result is :saved) == (save returned _) }
+
+  // The editor is given the file's lines, and after that the last edit.
+  claim before open_editor(_, shown, _) {
+    if open_editor called {
+      last open_editor returned previous and previous == shown
+    } else {
+      shown == file.exclusions
+    }
+  }
 
   var lines = copy file.exclusions
   outcome = edit_and_save(path, snapshot, file, edit lines) catch e {
@@ -73,7 +82,7 @@ fn edit_and_save(
   backup = Backup.new()
   var findings = List<Text>()
   loop {
-    lines = open_editor(draft.compose(matrix.axes, lines, findings))
+    lines = open_editor(matrix.axes, lines, findings)
     if lines != file.exclusions { backup.keep(lines) }
     match review_and_ask(matrix, lines, edit findings) {
       :accept => break
@@ -89,9 +98,10 @@ fn edit_and_save(
 }
 
 // Returns the exclusions as the maintainer left them.
-fn open_editor(text: Str) -> List<Text> {
+fn open_editor(axes: [Axis], shown: [Text], findings: [Text]) -> List<Text> {
+  text = draft.compose(axes, shown, findings)
   match user.any_editor(text, io.temp_folder(), ".conf") {
-    :saved(edited) => draft.exclusions_in(edited)
+    :saved(edited) => draft.exclusions_in(edited, shown)
     :no_editor => fail EditorError.not_set
     :failed(status) => fail EditorError.failed(status)
     :draft_left(path, status) => fail EditorError.draft_left(path, status)
