@@ -8,6 +8,15 @@
 - **What format has the matrix?** The spec gives none, so it's the small text format in README.md,
   which keeps the comments that say why a rule is there. No CI system's own file is read. So that
   a CI script can use the result, `--jobs` prints the jobs that remain.
+- **Should an axis with no values be refused?** It's allowed, and leaves no jobs. But it's easily
+  written by mistake: in `color: #fff, #000` the values are a comment, so `--jobs` prints nothing and
+  exits with 0, and a CI script would test nothing. Refusing it would rule out `gpu:` on purpose too.
+- **Should the menu start on "Accept and save"?** Enter alone accepts once the menu is showing. Typing
+  filters the menu, so `c` or `s` and then Enter accept too, even if `c` was meant as "cancel".
+  Starting on "Edit again" would make Enter safe, at the cost of a key on every save.
+- **Does anything else write the file while it's being edited?** A write that lands between the
+  save's comparison and the save is lost without warning. Only a lock that the other program also
+  took could prevent that, so it's left.
 
 ## Rules that must always hold
 1. The jobs that remain are exactly the full product, minus the jobs that at least one rule matches.
@@ -33,6 +42,10 @@
 - The editor reopens with the last edit, and with the last findings below it. The program's own
   lines begin with a marker, and every line that does is dropped, even a newly typed one. The marker
   is `#|`, with more bars if any of the exclusions already begins with that.
+- A report's line numbers are those that the editor would reopen with. They differ from the ones that
+  it closed with if the program's own lines were deleted, or a rule was typed above or below them.
+- Bytes from the editor that aren't UTF-8 become U+FFFD, even in a comment that's saved.
+- A save follows a symbolic link and keeps the file's mode, but other hard links keep the old rules.
 - Changed exclusions are saved with CR LF if the axes have it, and `[exclude]` is added if it's
   missing. Accepting with no changes saves the same bytes.
 - At the question, Esc, Ctrl-C and the end of the input mean quit. During a report, Ctrl-C ends the

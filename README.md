@@ -41,6 +41,7 @@ comment. The report on that file, with the editor's line numbers, is:
     Remaining jobs: 10 of 12
 
 The whole matrix is expanded in memory. A million jobs and 200 rules take about a second and 200 MB.
+The time grows with the jobs times the rules, so with 10,000 rules that's about a minute.
 
 ## What's proved
 These hold for any file and any edit. None of them says that a run finishes, or has enough memory.
@@ -87,6 +88,8 @@ and other tests cover what the proofs leave out:
 - That a good file isn't refused, that a bad name is, and that accepting does lead to a save.
 - That the editor is shown all of your lines, unaltered, and that a report's line numbers are the
   editor's.
+- That `--jobs` chooses the list of jobs, and that standard output has nothing but it or the reports
+  and rejections.
 - The wording of rejections and errors, the exit codes, and printing the edits that weren't saved.
 - That the copy of an edit is in the temporary folder, and outlives a run that's stopped.
 - That the menu's labels and keys pick the choices that they should.
