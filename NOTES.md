@@ -1,22 +1,9 @@
 # Notes
 
 ## Open questions about the spec
-- **Which rules can be dead?** A rule with an unknown axis or value is rejected, and every other
-  combination of values is a job. So a rule is dead only if it asks for two values of one axis, or
-  if some axis has no values. Both are allowed. A rule that's left over from a value that was since
-  removed from its axis is rejected, and not called dead: it has to be fixed or deleted.
-- **What format has the matrix?** The spec gives none, so it's the small text format in README.md,
-  which keeps the comments that say why a rule is there. No CI system's own file is read. So that
-  a CI script can use the result, `--jobs` prints the jobs that remain.
 - **Should an axis with no values be refused?** It's allowed, and leaves no jobs. But it's easily
   written by mistake: in `color: #fff, #000` the values are a comment, so `--jobs` prints nothing and
   exits with 0, and a CI script would test nothing. Refusing it would rule out `gpu:` on purpose too.
-- **Should the menu start on "Accept and save"?** Enter alone accepts once the menu is showing. Typing
-  filters the menu, so `c` or `s` and then Enter accept too, even if `c` was meant as "cancel".
-  Starting on "Edit again" would make Enter safe, at the cost of a key on every save.
-- **Does anything else write the file while it's being edited?** A write that lands between the
-  save's comparison and the save is lost without warning. Only a lock that the other program also
-  took could prevent that, so it's left.
 
 ## Rules that must always hold
 1. The jobs that remain are exactly the full product, minus the jobs that at least one rule matches.
@@ -28,9 +15,14 @@
 5. A rule that names an unknown axis or value is never saved.
 6. My file changes only after I accept, and then has the rules that I was shown a report for.
 7. A save never alters the axes, and is refused if somebody else changed the file while I was editing.
+   There's no lock against other programs, so that has the limit which README.md gives.
 8. Once the report on an edit has begun, no way of ending the run loses that edit.
 
 ## Other rules
+- The matrix is always in README.md's text format. No CI system's own file is read, and a CI script
+  gets its jobs from `--jobs`.
+- A rule that's left over from a value that was removed from its axis is rejected, and not called
+  dead: it has to be fixed or deleted.
 - Of rules with the same conditions, only the later ones are called covered. A dead rule is never
   also called covered. Dead and covered rules are only advice, and can be accepted.
 - Names and values are compared exactly, apart from spaces around them. They can't be empty or have
@@ -48,6 +40,8 @@
 - A save follows a symbolic link and keeps the file's mode, but other hard links keep the old rules.
 - Changed exclusions are saved with CR LF if the axes have it, and `[exclude]` is added if it's
   missing. Accepting with no changes saves the same bytes.
+- The menu starts on "Accept and save" whenever that's offered, and shows what Enter will choose.
+  Typing filters it, so `c` or `s` and then Enter accept too.
 - At the question, Esc, Ctrl-C and the end of the input mean quit. During a report, Ctrl-C ends the
   run at once. With no terminal, the answer is read from a line of standard input: `a`, `e` or `q`,
   or `accept`, `edit` or `quit`.
