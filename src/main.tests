@@ -424,3 +424,53 @@ test "a file that isn't a matrix is refused" with scenarios {
     }
   })
 }
+
+test "an axis with no values is refused before anything is printed or edited" with scenarios {
+  with_tool(() => {
+    hint = " (a # after a space begins a comment)"
+    command = each("matrix", "matrix --jobs")
+    for (text, message) in [
+      (
+        "os: linux, macos\ncolor: #fff, #000\n[exclude]\nos=macos\n",
+        "line 2: the axis \"color\" has no values{hint}",
+      ),
+      ("# ci\r\nos: linux, macos\r\ngpu:  \r\n", `line 3: the axis "gpu" has no values`),
+      (
+        "os: linux\ngpu:\ntpu:\nos: macos\n[exclude]\ncpu=x\n",
+        `line 2: the axis "gpu" has no values`,
+      ),
+      ("os: linux, macos\ngpu:\n[exclude]\ngpu=a100\n", `line 2: the axis "gpu" has no values`),
+    ] {
+      write_file("matrix", text)
+      expect run_command(command, input: "a\n")
+        == CommandResult { exit_code: 2, stderr: "exclusions: {message}\n" }
+      expect read_file("shown1") is none
+      expect read_file("matrix") == text
+    }
+  })
+}
+
+test "a value can begin with #, and one value is enough" with scenarios {
+  with_tool(() => {
+    head = "os: linux, macos\ncolor:#fff,#000\ngpu: none  # for now\n[exclude]\n"
+    write_file("matrix", "{head}os=macos, color=#000\n")
+    expect run_command("matrix --jobs") == CommandResult {
+      stdout: """
+        os=linux, color=#fff, gpu=none
+        os=linux, color=#000, gpu=none
+        os=macos, color=#fff, gpu=none
+
+        """,
+    }
+  })
+}
+
+test "the rules may remove every job" with scenarios {
+  with_tool(() => {
+    write_file("matrix", "os: linux, macos\n[exclude]\nos=linux\nos=macos\n")
+    expect run_command("matrix --jobs") == CommandResult {}
+
+    ran = run_command("matrix", input: "a\n")
+    expect ran.exit_code == 0 and ran.stdout.ends_with("Remaining jobs: 0 of 2\n")
+  })
+}
