@@ -1,5 +1,5 @@
 // A matrix file: the axes, then the line [exclude], then the exclusions.
-import ./matrix { Axis, is_unambiguous }
+import ./matrix { Axis, Job, is_job, is_unambiguous }
 import ./syntax
 
 const divider = "[exclude]"
@@ -14,6 +14,7 @@ pub type MatrixFile {
   line_ending: Text,
 }
   claim is_unambiguous(@axes)
+  claim any job: Job { is_job(@axes, job) }  // Only its rules can leave a file with no jobs.
   claim @line_ending == "\n" or @line_ending == "\r\n"
 
 pub type FormatError = bad_axis(Int, syntax.AxisError) | repeated_axis(Int, Text) | no_axes

@@ -27,6 +27,61 @@ test "bad axes are refused" {
   expect parse("os: a\nos=a\n") fails :bad_axis(2, :malformed)
 }
 
+// The parts of an axis's line. A # begins a comment only in an Ending.
+table Name | text: Str {
+  os       | "os"
+  gpu      | "gpu"
+  sharp    | "c#"
+}
+
+table Values | text: Str   | count: Int {
+  missing    | ""          | 0
+  one        | " none"     | 1
+  hash       | "#"         | 1
+  colors     | "#fff,#000" | 2
+}
+
+table Ending | text: Str     | is_comment: Bool {
+  bare       | ""            | false
+  spaces     | " \t "        | false
+  colors     | " #fff, #000" | true
+  tab_hash   | "\t#"         | true
+}
+
+data AxisLine { name: Name, values: Values, ending: Ending }
+type AxisLines = List<AxisLine> where 1 <= it.size <= 4
+
+fn first_fault(lines: [AxisLine]) -> Text? {
+  for at, line in lines {
+    if line.values.count == 0 {
+      hint = if line.ending.is_comment { " (a # after a space begins a comment)" } else { "" }
+      return "line {at + 1}: the axis \"{line.name.text}\" has no values{hint}"
+    }
+
+    if lines[..at].any(earlier => earlier.name == line.name) {
+      return "line {at + 1}: there's already an axis \"{line.name.text}\""
+    }
+  }
+
+  none
+}
+
+test "a file has values on every axis, or else its first bad line is named" (
+  lines: AxisLines,
+  has_cr_lf: Bool,
+) {
+  text = lines
+    .map(line => "{line.name.text}:{line.values.text}{line.ending.text}")
+    .join(if has_cr_lf { "\r\n" } else { "\n" })
+  file = parse(text) catch error {
+    expect first_fault(lines) == error.message()
+    return
+  }
+
+  expect first_fault(lines) is none
+  expect file.axes.map(axis => axis.values.size) == lines.map(line => line.values.count)
+}
+
 test "whatever a damaged file gives, saving it keeps its axes" (position: u16, new_byte: u8?) {
   var bytes = copy "# CI\nos: é, b # two\r\narch: x\n[exclude]\nos=b, arch=x\n".bytes
   at = Int(position) % bytes.size
