@@ -1,9 +1,7 @@
 # Notes
 
 ## Open questions about the spec
-- **Should an axis with no values be refused?** It's allowed, and leaves no jobs. But it's easily
-  written by mistake: in `color: #fff, #000` the values are a comment, so `--jobs` prints nothing and
-  exits with 0, and a CI script would test nothing. Refusing it would rule out `gpu:` on purpose too.
+None.
 
 ## Rules that must always hold
 1. The jobs that remain are exactly the full product, minus the jobs that at least one rule matches.
@@ -17,19 +15,23 @@
 7. A save never alters the axes, and is refused if somebody else changed the file while I was editing.
    There's no lock against other programs, so that has the limit which README.md gives.
 8. Once the report on an edit has begun, no way of ending the run loses that edit.
+9. A file that isn't refused has at least one job before its rules are applied.
 
 ## Other rules
 - The matrix is always in README.md's text format. No CI system's own file is read, and a CI script
   gets its jobs from `--jobs`.
 - A rule that's left over from a value that was removed from its axis is rejected, and not called
-  dead: it has to be fixed or deleted.
+  dead: it has to be fixed or deleted. So a rule is dead only if it asks for two values of one axis.
 - Of rules with the same conditions, only the later ones are called covered. A dead rule is never
   also called covered. Dead and covered rules are only advice, and can be accepted.
 - Names and values are compared exactly, apart from spaces around them. They can't be empty or have
   a comma or a control character, and an axis's name can't have `=` or `:`.
 - A byte order mark is dropped only at the start of the file, and not from a name or a value below.
-- A file with no axes, or with an axis or a value listed twice, is refused before the editor opens.
-  A bad rule in the file isn't, so that it can be mended.
+- A file with no axes, with an axis that has no values, or with an axis or a value listed twice, is
+  refused before the editor opens or any rule is read. A bad rule in the file isn't, so that it can
+  be mended. An axis with one value is good, and so are rules that remove every job.
+- The first bad line is named. If it repeats an axis and also has no values, it's said to have no
+  values. If it has no values and has a comment, the message says how a comment begins.
 - While any rule is rejected, only the rejections are reported, and accepting isn't offered.
 - The editor reopens with the last edit, and with the last findings below it. The program's own
   lines begin with a marker, and every line that does is dropped, even a newly typed one. The marker

@@ -40,6 +40,11 @@ comment. The report on that file, with the editor's line numbers, is:
         covered by line 9: os=windows, arch=arm64
     Remaining jobs: 10 of 12
 
+Every axis needs a value, or the file is refused. `color: #fff, #000` has none, since those are a
+comment. Write values that begin with `#` with no space before them:
+
+    color:#fff,#000
+
 The whole matrix is expanded in memory. A million jobs and 200 rules take about a second and 200 MB.
 The time grows with the jobs times the rules, so with 10,000 rules that's about a minute.
 
@@ -49,7 +54,8 @@ These hold for any file and any edit. None of them says that a run finishes, or 
 Reading:
 - Each line above `[exclude]` that isn't blank or a comment gives one axis, with all of its values,
   and no axis or value is there twice. The exclusions are all of the lines below.
-- Each of those that isn't blank or a comment gives one rule, with just the conditions written there.
+- A file that isn't refused has at least one job before its rules are applied.
+- Each exclusion that isn't blank or a comment gives one rule, with just the conditions in it.
 - A line is rejected exactly when one of its conditions isn't a known axis with a value of its own.
 
 Jobs and verdicts:

@@ -27,6 +27,14 @@ pub spec fn is_job(axes: [Axis], job: [Int]) -> Bool {
   job.size == axes.size and every at in 0..axes.size { 0 <= job[at] < axes[at].values.size }
 }
 
+// The first value of each axis makes one.
+pub proof fn there_is_a_job(axes: [Axis]) {
+  require every axis in axes { not axis.values.is_empty() }
+  claim any job: Job { is_job(axes, job) }
+
+  prove is_job(axes, axes.map(_ => 0))
+}
+
 pub spec fn has_no_repeats(jobs: [Job]) -> Bool {
   every later in 0..jobs.size {
     every earlier in 0..later { jobs[earlier] != jobs[later] }

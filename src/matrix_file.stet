@@ -109,10 +109,14 @@ fn first_lines(text: Str, count: Size) -> Str {
 
 fn parse_axes(lines: [Str]) -> List<Axis> {
   claim if succeeds { declare_all(lines, result) and is_unambiguous(result) }
+  claim if succeeds {
+    any job: Job { is_job(result, job) }
+  }
 
   var axes = List<Axis>()
   for at, line in lines {
     invariant declare_all(lines[..at], axes) and is_unambiguous(axes)
+    invariant every axis in axes { not axis.values.is_empty() }
 
     if syntax.without_comment(line).is_empty() { continue }
     axis = syntax.parse_axis(line) catch error { fail FormatError.bad_axis(at + 1, error) }
@@ -124,6 +128,7 @@ fn parse_axes(lines: [Str]) -> List<Axis> {
   }
 
   if axes.is_empty() { fail FormatError.no_axes }
+  proof matrix.there_is_a_job(axes)
   axes
 }
 

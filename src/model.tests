@@ -19,8 +19,13 @@ pub type Line = rule(Picks) | narrower(Pick) | explained(Pick) | comment | blank
 // Each condition is a word such as "os=1". A comment or a blank line has none.
 pub data WrittenLine { text: Text, words: List<Text> }
 
+// Each axis's name and values.
+pub fn axes(shape: [Int]) -> List<(Text, List<Text>)> {
+  List.filled_by(shape.size, at => (names[at], copy values[..shape[at]]))
+}
+
 pub fn axis_lines(shape: [Int]) -> List<Text> {
-  List.filled_by(shape.size, at => "{names[at]}: {values[..shape[at]].join(", ")}")
+  axes(shape).map(((name, listed)) => "{name}: {listed.join(", ")}")
 }
 
 fn word_for(shape: [Int], pick: Pick) -> Text {

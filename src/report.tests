@@ -50,7 +50,7 @@ test "a rule can't send escape sequences to the terminal" {
 }
 
 fn expect_model_report(shape: [Int], lines: [WrittenLine]) {
-  axes = model.axis_lines(shape).map(line => syntax.parse_axis(line))
+  axes = model.axes(shape).map(((name, values)) => Axis { name, values })
   report = report_on(lines.map(line => line.text), 7, axes)
   model.expect_report(report, shape, lines, 7)
 }

@@ -20,12 +20,24 @@ pub fn without_comment(line: Str) -> Str {
   line.trim()
 }
 
-pub type AxisError = malformed | bad_name | empty_value | repeated_value(Text) | unprintable
+fn has_comment(line: Str) -> Bool { without_comment(line) != line.trim() }
+
+pub type AxisError =
+  | malformed
+  | bad_name
+  | no_values(name: Text, has_comment: Bool)
+  | empty_value
+  | repeated_value(Text)
+  | unprintable
 
 pub fn AxisError.message(self) -> Text {
   match self {
     :malformed => `expected an axis, as in "os: linux, macos", or the line [exclude]`
     :bad_name => "an axis needs a name, which can't have a comma or an equals sign"
+    :no_values(name, is_commented) => {
+      hint = if is_commented { " (a # after a space begins a comment)" } else { "" }
+      "the axis \"{name}\" has no values{hint}"
+    }
     :empty_value => "a value is missing beside a comma"
     :repeated_value(value) => "the value \"{value}\" is listed twice"
     :unprintable => "a name or a value has a control character"
@@ -42,6 +54,7 @@ pub spec fn declares(line: Str, axis: Axis) -> Bool {
 // Reads a line such as "os: linux, macos".
 pub fn parse_axis(line: Str) -> Axis {
   claim if succeeds { declares(line, result) and has_distinct_values(result) }
+  claim if succeeds { not result.values.is_empty() }
 
   (label, some(listed)) = without_comment(line).cut(':') else fail AxisError.malformed
   name = label.trim()
@@ -49,6 +62,8 @@ pub fn parse_axis(line: Str) -> Axis {
   if not is_printable(name) { fail AxisError.unprintable }
 
   values = items_of(listed)
+  if values.is_empty() { fail AxisError.no_values(name, has_comment(line)) }
+
   var seen = Set<Text>()
   for value in values {
     if value.is_empty() { fail AxisError.empty_value }

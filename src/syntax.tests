@@ -9,7 +9,11 @@ test "an axis has a name, and values between commas" {
     == Axis { name: "os", values: ["linux", "macos", "Windows 11"] }
   expect parse_axis("image: node:20, -std=c11")
     == Axis { name: "image", values: ["node:20", "-std=c11"] }
-  expect parse_axis("gpu:") == Axis { name: "gpu", values: [] }
+}
+
+test "an axis needs a value" {
+  expect parse_axis(each("gpu:", " gpu : \t")) fails :no_values("gpu", false)
+  expect parse_axis("color: #fff, #000") fails :no_values("color", true)
 }
 
 test "an axis that rules couldn't refer to plainly is refused" {
