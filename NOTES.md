@@ -16,6 +16,7 @@ None.
    There's no lock against other programs, so that has the limit which README.md gives.
 8. Once the report on an edit has begun, no way of ending the run loses that edit.
 9. A file that isn't refused has at least one job before its rules are applied.
+10. A run never changes or removes the copy of an edit that another run kept.
 
 ## Other rules
 - The matrix is always in README.md's text format. No CI system's own file is read, and a CI script
@@ -50,4 +51,4 @@ None.
 - If the editor exits with an error, nothing is saved, and any draft that it wrote is named.
 - After a quit or a failure, the last edit is printed on standard error.
 - The copy of an edit is named on standard error each time it's written, and only its owner can read
-  it. If it can't be written, the run fails. Later runs don't open or remove it.
+  it. If it can't be written, the run fails. Later runs don't open it.

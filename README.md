@@ -12,7 +12,8 @@ It exits with 0 if it saved or printed the jobs, with 1 if you quit or `--jobs` 
 and with 2 for any other trouble.
 
 Until an edit is saved, a copy of it is kept in `exclusions-….txt`, in $TMPDIR or else /tmp. If you
-quit, press Ctrl-C or lose the terminal, it's still there.
+quit, press Ctrl-C or lose the terminal, it's still there. Each run has a copy of its own, and leaves
+the others alone.
 
 ## The matrix file
 This is example.matrix:
@@ -98,6 +99,7 @@ and other tests cover what the proofs leave out:
   and rejections.
 - The wording of rejections and errors, the exit codes, and printing the edits that weren't saved.
 - That the copy of an edit is in the temporary folder, and outlives a run that's stopped.
+- That other runs leave that copy alone, whether they come later or at the same time.
 - That the menu's labels and keys pick the choices that they should.
 - That a saved file reads back with the same axes and rules.
 - That a save is all or nothing in a crash, and that the comparison refuses it if the file changed.

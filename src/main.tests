@@ -322,6 +322,69 @@ test "however a run is stopped, its last edit is left in a file" with scenarios 
   })
 }
 
+// The copy that a run last said that it kept.
+fn named_copy(stderr: Str) -> Text {
+  stderr.lines().filter_map(line => line.cut_text("your edit is kept in ").1).last()
+    else panic("no copy is named in {stderr}")
+}
+
+test "a later run that saves leaves an earlier run's copy alone" with scenarios {
+  with_tool(() => {
+    write_file("matrix", "os: linux, macos\n")
+    will_type(["os=linux\n", "os=macos\n"])
+    first = run_command("matrix", input: "q\n")
+    expect run_command("matrix", input: "a\n").exit_code == 0
+    expect read_file("matrix") == "os: linux, macos\n\n[exclude]\nos=macos\n"
+    expect read_file(named_copy(first.stderr)) == "os=linux\n"
+    expect temp_files() == ["os=linux\n"]
+  })
+}
+
+test "two runs that quit each leave a copy of their own" with scenarios {
+  with_tool(() => {
+    write_file("matrix", "os: linux, macos\n")
+    will_type(["os=linux\n", "os=macos\n"])
+    first = run_command("matrix", input: "q\n")
+    second = run_command("matrix", input: "q\n")
+    expect read_file(named_copy(first.stderr)) == "os=linux\n"
+    expect read_file(named_copy(second.stderr)) == "os=macos\n"
+    expect temp_files().size == 2
+  })
+}
+
+// What a run does. Only those that edit make a copy, but any of them could harm another's.
+type Run =
+  | edit_and_save
+  | edit_and_quit
+  | save_unchanged
+  | quit_unchanged
+  | editor_fails
+  | list_jobs
+
+type Runs = List<Run> where it.size <= 4
+
+test "whatever later runs do, each edit that wasn't saved stays in its own copy" (later: Runs)
+    with scenarios {
+  with_tool(() => {
+    var kept = List<(Text, Text)>(), round = 0
+    for run in [Run.edit_and_quit] + later {
+      if run is not :list_jobs { round += 1 }
+      typed = "# edit {round}\nos=linux\n"
+      if run is :edit_and_save | :edit_and_quit { write_file("typed{round}", typed) }
+      if run is :editor_fails { write_file("fails{round}", "") }
+
+      ran = run_command(
+        if run is :list_jobs { "matrix --jobs" } else { "matrix" },
+        input: if run is :edit_and_save | :save_unchanged { "a\n" } else { "q\n" },
+      )
+      if run is :edit_and_quit { kept.push((named_copy(ran.stderr), typed)) }
+
+      for (path, text) in kept { expect read_file(path) == text }
+      expect temp_files().size == kept.size
+    }
+  })
+}
+
 test "of two maintainers at once, the second to accept overwrites nothing" with scenarios {
   with_tool(() => {
     will_type(["os=linux\n", "# second\narch=x64\n"])
@@ -348,6 +411,7 @@ test "if two maintainers accept in the same instant, just one is saved" with sce
     codes = processes.map(process => process.wait_for_exit(1m) else panic("it ends"))
     expect codes.sorted() == [0, 2]
     expect read_file("matrix") == "{axes}{typed[codes.find(0) else panic("one is saved")]}"
+    expect temp_files() == [typed[codes.find(2) else panic("one is refused")]]
   })
 }
 

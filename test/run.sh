@@ -30,6 +30,14 @@ backup=$(sed -n 's/.*your edit is kept in //p' err)
 printf 'os=macos\narch=x64\n' | diff - "$backup"
 ls -l "$backup" | grep -q '^-rw-------'
 
+# Later runs leave that copy alone, whether they save or quit.
+expect_exit 0 'echo os=linux >>' accept
+[ "$(ls -A drafts)" = "${backup##*/}" ]
+cp original matrix
+expect_exit 1 'echo os=linux >>' quit
+printf 'os=macos\nos=linux\n' | diff - "$(sed -n 's/.*your edit is kept in //p' err)"
+printf 'os=macos\narch=x64\n' | diff - "$backup"
+
 # An editor that fails saves nothing, and one that had saved a draft doesn't lose it.
 expect_exit 2 false accept
 grep -qF 'the editor exited with code 1' err
