@@ -87,7 +87,7 @@ Saving:
   were read. Apart from that save, the editor's draft and the copy of your edit, the program writes
   no file.
 - Changed rules are written to that copy before they're reported on, and it's removed only after
-  they've been saved.
+  they've been saved. Keeping or removing a copy touches no file but the one with that copy's name.
 
 ## What's only tested
 Whole sessions are compared with a plain model, on generated axes, rules, comments and edits. That
@@ -99,7 +99,8 @@ and other tests cover what the proofs leave out:
   and rejections.
 - The wording of rejections and errors, the exit codes, and printing the edits that weren't saved.
 - That the copy of an edit is in the temporary folder, and outlives a run that's stopped.
-- That other runs leave that copy alone, whether they come later or at the same time.
+- That each run's copy has a name of its own, so that other runs leave it alone, whether they come
+  later or at the same time. The name has 64 random bits, and isn't checked against the folder.
 - That the menu's labels and keys pick the choices that they should.
 - That a saved file reads back with the same axes and rules.
 - That a save is all or nothing in a crash, and that the comparison refuses it if the file changed.

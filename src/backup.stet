@@ -11,6 +11,8 @@ pub fn Backup.new() -> Backup {
 }
 
 pub fn Backup.keep(self, lines: [Text]) {
+  claim never uses files except [io.save_private]
+  claim before io.save_private(path, _) { path == @path }
   claim if succeeds {
     last io.save_private(_, kept) returned _ and kept == lines.flat_map(line => "{line}\n".bytes)
   }
@@ -23,5 +25,8 @@ pub fn Backup.keep(self, lines: [Text]) {
 
 // The matrix has been saved by now, so a copy that can't be removed isn't a failure.
 pub fn Backup.discard(self) {
+  claim never uses files except [io.remove]
+  claim before io.remove(path, _) { path == @path }
+
   io.remove(@path, durable: false) catch e { io.print_error("Your edit's copy is left over: {e}") }
 }
