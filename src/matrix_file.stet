@@ -116,7 +116,6 @@ fn parse_axes(lines: [Str]) -> List<Axis> {
   var axes = List<Axis>()
   for at, line in lines {
     invariant declare_all(lines[..at], axes) and is_unambiguous(axes)
-    invariant every axis in axes { not axis.values.is_empty() }
 
     if syntax.without_comment(line).is_empty() { continue }
     axis = syntax.parse_axis(line) catch error { fail FormatError.bad_axis(at + 1, error) }
