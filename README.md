@@ -12,8 +12,7 @@ It exits with 0 if it saved or printed the jobs, with 1 if you quit or `--jobs` 
 and with 2 for any other trouble.
 
 Until an edit is saved, a copy of it is kept in `exclusions-….txt`, in $TMPDIR or else /tmp. If you
-quit, press Ctrl-C or lose the terminal, it's still there. Each run has a copy of its own, and leaves
-the others alone.
+quit, press Ctrl-C or lose the terminal, it's still there. No other run changes or removes it.
 
 ## The matrix file
 This is example.matrix:
@@ -41,8 +40,8 @@ comment. The report on that file, with the editor's line numbers, is:
         covered by line 9: os=windows, arch=arm64
     Remaining jobs: 10 of 12
 
-Every axis needs a value, or the file is refused. `color: #fff, #000` has none, since those are a
-comment. Write values that begin with `#` with no space before them:
+Every axis needs a value, or the file is refused. `color: #fff, #000` has none, since all that
+follows its colon is a comment. If a value begins with `#`, put no space before it:
 
     color:#fff,#000
 
