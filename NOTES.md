@@ -9,7 +9,7 @@ None.
 2. A rule is called dead exactly when it matches no job.
 3. A rule is called covered only if another rule, whose conditions are a subset of its own, matches
    every job that it does.
-4. Deleting every rule that's called dead or covered brings no job back.
+4. Deleting all the needless rules (dead, covered and redundant) at once leaves exactly the same jobs.
 5. A rule that names an unknown axis or value is never saved.
 6. My file changes only after I accept, and then has the rules that I was shown a report for.
 7. A save never alters the axes, and is refused if somebody else changed the file while I was editing.
@@ -17,6 +17,9 @@ None.
 8. Once the report on an edit has begun, no way of ending the run loses that edit.
 9. A file that isn't refused has at least one job before its rules are applied.
 10. A run never changes or removes the copy of an edit that another run kept.
+11. Once the needless rules are deleted, every rule matters: deleting any one more would bring a job
+    back.
+12. `--check` exits with 0 exactly when nothing is refused or rejected, and every rule matters.
 
 ## Other rules
 - The matrix is always in README.md's text format. No CI system's own file is read, and a CI script
@@ -24,7 +27,16 @@ None.
 - A rule that's left over from a value that was removed from its axis is rejected, and not called
   dead: it has to be fixed or deleted. So a rule is dead only if it asks for two values of one axis.
 - Of rules with the same conditions, only the later ones are called covered. A dead rule is never
-  also called covered. Dead and covered rules are only advice, and can be accepted.
+  also called covered. Needless rules are only advice, and can be accepted.
+- With the dead and covered rules set aside, the rest are tried from the last line up. One is
+  redundant, and is set aside too, if each of its jobs is matched by another that isn't set aside.
+  The report names every rule that stays and shares a job with it. A "covered by" line may name a
+  redundant rule.
+- "Delete the needless rules" is offered only below a report that lists one. It takes out just those
+  rules' lines, and counts as an edit: it's kept in the copy, reported on, and saved like any other,
+  with the line endings given below.
+- `--check` opens no editor, reads no answer and writes no file. It treats a bad file or a rejected
+  rule as `--jobs` does, and the two can't be given together.
 - Names and values are compared exactly, apart from spaces around them. They can't be empty or have
   a comma or a control character, and an axis's name can't have `=` or `:`.
 - A byte order mark is dropped only at the start of the file, and not from a name or a value below.
@@ -39,15 +51,16 @@ None.
   is `#|`, with more bars if any of the exclusions already begins with that.
 - A report's line numbers are those that the editor would reopen with. They differ from the ones that
   it closed with if the program's own lines were deleted, or a rule was typed above or below them.
+  `--check` gives the file's own.
 - Bytes from the editor that aren't UTF-8 become U+FFFD, even in a comment that's saved.
 - A save follows a symbolic link and keeps the file's mode, but other hard links keep the old rules.
 - Changed exclusions are saved with CR LF if the axes have it, and `[exclude]` is added if it's
   missing. Accepting with no changes saves the same bytes.
 - The menu starts on "Accept and save" whenever that's offered, and shows what Enter will choose.
-  Typing filters it, so `c` or `s` and then Enter accept too.
+  A choice's initial and then Enter picks it. Typing filters the menu, so `c` or `s` accept too.
 - At the question, Esc, Ctrl-C and the end of the input mean quit. During a report, Ctrl-C ends the
-  run at once. With no terminal, the answer is read from a line of standard input: `a`, `e` or `q`,
-  or `accept`, `edit` or `quit`.
+  run at once. With no terminal, the answer is read from a line of standard input: `a`, `e`, `d` or
+  `q`, or `accept`, `edit`, `delete` or `quit`. One that isn't offered is asked again.
 - If the editor exits with an error, nothing is saved, and any draft that it wrote is named.
 - After a quit or a failure, the last edit is printed on standard error.
 - The copy of an edit is named on standard error each time it's written, and only its owner can read
