@@ -101,6 +101,22 @@ pub spec fn matches_no_job(matrix: Matrix, rule: [Condition]) -> Bool {
   every job: Job { not (is_job(matrix.axes, job) and meets_all(job, rule)) }
 }
 
+// Whether the two never ask for different values of one axis.
+fn agree(one: [Condition], other: [Condition]) -> Bool {
+  one.all(mine => other.all(theirs => mine.axis != theirs.axis or mine.value == theirs.value))
+}
+
+// The jobs are a full product, so the conditions settle this without a search.
+fn is_dead(matrix: Matrix, rule: [Condition]) -> Bool {
+  claim result == matches_no_job(matrix, rule)
+
+  is_in_range = rule.all(
+    condition => matrix.axes.get(condition.axis) is some(axis)
+      and condition.value < axis.values.size
+  )
+  matrix.jobs.is_empty() or not is_in_range or not agree(rule, rule)
+}
+
 // Gives a verdict on each rule, in order. A dead rule isn't also called covered.
 pub fn judge(matrix: Matrix, rules: [Rule]) -> List<Verdict> {
   claim result.size == rules.size
@@ -139,6 +155,6 @@ pub fn judge(matrix: Matrix, rules: [Rule]) -> List<Verdict> {
 fn verdict_on(matrix: Matrix, rules: [Rule], at: Size) -> Verdict {
   require at < rules.size
 
-  if not matrix.jobs.any(job => matches(rules[at], job)) { return :dead }
+  if is_dead(matrix, rules[at]) { return :dead }
   if broadest_cover(rules, at) is some(broad) { :covered(broad) } else { :kept }
 }

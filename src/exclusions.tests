@@ -30,6 +30,11 @@ test "a rule that asks for two values of one axis is dead, and not also covered"
   expect judge(two_by_two(), [[linux], [linux, windows]]) == [:kept, :dead]
 }
 
+test "a rule that repeats a condition isn't dead, but one for a value that isn't there is" {
+  absent = each(Condition { axis: 0, value: 2 }, Condition { axis: 2, value: 0 })
+  expect judge(two_by_two(), [[linux, x64, linux], [absent]]) == [:kept, :dead]
+}
+
 test "every rule is dead if an axis has no values" {
   empty = Matrix.new([Axis { name: "os", values: ["linux"] }, Axis { name: "gpu", values: [] }])
   expect judge(empty, [[linux], [linux]]) == [:dead, :dead]
