@@ -1,5 +1,6 @@
 // Exclusion rules, and what they do to a matrix.
 import ./matrix { Job, Matrix, has_no_repeats, is_job }
+import ./redundancy
 
 // Asks for one value on one axis. Both are positions in the matrix's lists.
 pub data Condition { axis: Size, value: Size }
@@ -17,7 +18,7 @@ pub spec fn is_excluded(job: [Int], rules: [Rule]) -> Bool {
   any rule in rules { meets_all(job, rule) }
 }
 
-fn matches(rule: [Condition], job: [Int]) -> Bool {
+pub fn matches(rule: [Condition], job: [Int]) -> Bool {
   claim result == meets_all(job, rule)
 
   rule.all(condition => job.get(condition.axis) == condition.value)
@@ -53,8 +54,9 @@ pub fn select_jobs(matrix: Matrix, rules: [Rule]) -> Selection {
   Selection { remaining, removed }
 }
 
-// A covered rule holds the position of the rule that covers it.
-pub type Verdict = kept | dead | covered(Size)
+// A covered rule holds the position of the rule that covers it, and a redundant one those of the
+// kept rules that share a job with it. All but the kept rules are needless.
+pub type Verdict = kept | dead | covered(Size) | redundant(List<Size>)
 
 pub spec fn is_subset(fewer: [Condition], more: [Condition]) -> Bool {
   every condition in fewer { more.has(condition) }
@@ -76,7 +78,7 @@ fn has_all(more: [Condition], fewer: [Condition]) -> Bool {
 }
 
 // Finds a rule that covers this one and that nothing covers in turn, so that the report never
-// points to a rule that it also suggests deleting.
+// points to a rule that it also calls covered.
 fn broadest_cover(rules: [Rule], narrow: Size) -> Size? {
   require narrow < rules.size
   claim if result is some(broad) { covers(rules, broad, narrow) }
@@ -117,17 +119,50 @@ fn is_dead(matrix: Matrix, rule: [Condition]) -> Bool {
   matrix.jobs.is_empty() or not is_in_range or not agree(rule, rule)
 }
 
-// Gives a verdict on each rule, in order. A dead rule isn't also called covered.
-pub fn judge(matrix: Matrix, rules: [Rule]) -> List<Verdict> {
+pub spec fn share_a_job(matrix: Matrix, one: [Condition], other: [Condition]) -> Bool {
+  any job: Job {
+    is_job(matrix.axes, job) and meets_all(job, one) and meets_all(job, other)
+  }
+}
+
+// Whether each of a rule's jobs is matched by another that isn't set aside when its turn comes. The
+// turns go from the last rule to the first.
+spec fn is_redundant(matrix: Matrix, rules: [Rule], verdicts: [Verdict], at: Int) -> Bool {
+  every job: Job {
+    if is_job(matrix.axes, job) and meets_all(job, rules[at]) {
+      any other, verdict in verdicts {
+        meets_all(job, rules[other])
+          and ((other != at and verdict is :kept) or (other < at and verdict is :redundant(_)))
+      }
+    }
+  }
+}
+
+// Whether deleting just this rule would bring a job back.
+pub spec fn matters(matrix: Matrix, rules: [Rule], at: Int) -> Bool {
+  any job: Job {
+    is_job(matrix.axes, job)
+      and every other, rule in rules { meets_all(job, rule) == (other == at) }
+  }
+}
+
+// Gives a verdict on each rule, in order. A dead rule isn't also called covered, and neither is
+// called redundant. `removed` has the jobs that the rules remove.
+pub fn judge(matrix: Matrix, rules: [Rule], removed: [Job]) -> List<Verdict> {
+  proved require every job: Job {
+    removed.has(job) == (is_job(matrix.axes, job) and is_excluded(job, rules))
+  }
+
   claim result.size == rules.size
   claim every at, verdict in result { (verdict is :dead) == matches_no_job(matrix, rules[at]) }
 
-  // A covered rule names another, which is kept, asks for no more, and matches all of its jobs.
+  // A covered rule names another, which is neither dead nor covered, asks for no more, and matches
+  // all of its jobs.
   claim every at, verdict in result {
     if verdict is :covered(broad) {
       broad != at
         and broad < rules.size
-        and result[broad] is :kept
+        and result[broad] is :kept | :redundant(_)
         and is_subset(rules[broad], rules[at])
         and every job: Job {
           if meets_all(job, rules[at]) { meets_all(job, rules[broad]) }
@@ -137,8 +172,23 @@ pub fn judge(matrix: Matrix, rules: [Rule]) -> List<Verdict> {
 
   // No rule that could be called covered is missed.
   claim every at, verdict in result {
-    if verdict is :kept {
+    if verdict is :kept | :redundant(_) {
       every other in 0..rules.size { not covers(rules, other, at) }
+    }
+  }
+
+  // Of the other rules, just the redundant ones are called that.
+  claim every at, verdict in result {
+    if verdict is :kept | :redundant(_) {
+      (verdict is :redundant(_)) == is_redundant(matrix, rules, result, at)
+    }
+  }
+
+  // A redundant rule names each kept rule that shares a job with it, in order, and no other.
+  claim every at, verdict in result {
+    if verdict is :redundant(sharers) {
+      sharers == range_list(0, rules.size)
+        .filter(other => result[other] is :kept and share_a_job(matrix, rules[at], rules[other]))
     }
   }
 
@@ -149,9 +199,35 @@ pub fn judge(matrix: Matrix, rules: [Rule]) -> List<Verdict> {
     }
   }
 
-  List.filled_by(rules.size, at => verdict_on(matrix, rules, at))
+  // Deleting any one more would: each kept rule has a job that no other kept rule matches.
+  claim every at, verdict in result {
+    if verdict is :kept {
+      any job: Job {
+        is_job(matrix.axes, job) and every other, rule in rules {
+          if result[other] is :kept { meets_all(job, rule) == (other == at) }
+        }
+      }
+    }
+  }
+
+  // Nothing is reported exactly when every rule matters.
+  claim (every verdict in result { verdict is :kept })
+    == every at in 0..rules.size { matters(matrix, rules, at) }
+
+  var verdicts = List.filled_by(rules.size, at => verdict_on(matrix, rules, at))
+  candidates = List.filled_by(rules.size, at => Size(at)).filter(at => verdicts[at] is :kept)
+  staying = redundancy.staying_rules(rules, candidates, removed)
+  for at in candidates {
+    if staying.has(at) { continue }
+
+    // Two rules that aren't dead share a job unless they disagree.
+    verdicts[at] = :redundant(staying.filter(other => agree(rules[at], rules[other])))
+  }
+
+  verdicts
 }
 
+// Calls a rule kept if it's neither dead nor covered.
 fn verdict_on(matrix: Matrix, rules: [Rule], at: Size) -> Verdict {
   require at < rules.size
 

@@ -12,6 +12,10 @@ fn two_by_two() -> Matrix {
   ])
 }
 
+fn verdicts(matrix: Matrix, rules: [Rule]) -> List<Verdict> {
+  judge(matrix, rules, select_jobs(matrix, rules).removed)
+}
+
 test "with no rules, every job remains" {
   expect select_jobs(two_by_two(), []) == Selection { remaining: two_by_two().jobs, removed: [] }
 }
@@ -27,34 +31,51 @@ test "a job that two rules match is removed once" {
 }
 
 test "a rule that asks for two values of one axis is dead, and not also covered" {
-  expect judge(two_by_two(), [[linux], [linux, windows]]) == [:kept, :dead]
+  expect verdicts(two_by_two(), [[linux], [linux, windows]]) == [:kept, :dead]
 }
 
 test "a rule that repeats a condition isn't dead, but one for a value that isn't there is" {
   absent = each(Condition { axis: 0, value: 2 }, Condition { axis: 2, value: 0 })
-  expect judge(two_by_two(), [[linux, x64, linux], [absent]]) == [:kept, :dead]
+  expect verdicts(two_by_two(), [[linux, x64, linux], [absent]]) == [:kept, :dead]
 }
 
 test "every rule is dead if an axis has no values" {
   empty = Matrix.new([Axis { name: "os", values: ["linux"] }, Axis { name: "gpu", values: [] }])
-  expect judge(empty, [[linux], [linux]]) == [:dead, :dead]
+  expect verdicts(empty, [[linux], [linux]]) == [:dead, :dead]
 }
 
 test "a broader rule covers a narrower one, whichever comes first" {
-  expect judge(two_by_two(), [[windows], [arm64, windows]]) == [:kept, :covered(0)]
-  expect judge(two_by_two(), [[arm64, windows], [windows]]) == [:covered(1), :kept]
+  expect verdicts(two_by_two(), [[windows], [arm64, windows]]) == [:kept, :covered(0)]
+  expect verdicts(two_by_two(), [[arm64, windows], [windows]]) == [:covered(1), :kept]
 }
 
 test "of rules with the same conditions, the first is kept" {
-  expect judge(two_by_two(), [[linux, x64], [x64, linux], [x64, x64, linux]])
+  expect verdicts(two_by_two(), [[linux, x64], [x64, linux], [x64, x64, linux]])
     == [:kept, :covered(0), :covered(0)]
 }
 
 test "the rule that's named as a cover isn't covered itself" {
-  expect judge(two_by_two(), [[linux, x64], [linux, x64], [x64]])
+  expect verdicts(two_by_two(), [[linux, x64], [linux, x64], [x64]])
     == [:covered(2), :covered(2), :kept]
 }
 
 test "a rule that only several others make redundant together isn't covered" {
-  expect judge(two_by_two(), [[linux], [linux, x64], [linux, arm64]])[0] == :kept
+  expect verdicts(two_by_two(), [[linux], [linux, x64], [linux, arm64]])[0] == :kept
+}
+
+test "a rule that two others make needless together is redundant, wherever it stands" {
+  expect verdicts(two_by_two(), [[x64], [arm64], [linux]]) == [:kept, :kept, :redundant([0, 1])]
+  expect verdicts(two_by_two(), [[linux], [x64], [arm64]]) == [:redundant([1, 2]), :kept, :kept]
+}
+
+test "of rules that make each other redundant, the later ones go" {
+  expect verdicts(two_by_two(), [[x64], [linux], [arm64], [windows]])
+    == [:kept, :redundant([0, 2]), :kept, :redundant([0, 2])]
+}
+
+test "a covered rule makes no other redundant, but may name one that is" {
+  expect verdicts(two_by_two(), [[linux, x64], [linux, arm64], [linux]])
+    == [:covered(2), :covered(2), :kept]
+  expect verdicts(two_by_two(), [[linux, x64], [linux], [x64], [arm64]])
+    == [:covered(1), :redundant([2, 3]), :kept, :kept]
 }

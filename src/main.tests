@@ -59,6 +59,7 @@ test "the editor shows the axes above the rules, and accepting saves the edit" w
         Covered rules: 1
           line 10: os=linux, arch=arm64
             covered by line 9: arch=arm64
+        Redundant rules: 0
         Remaining jobs: 2 of 4
 
         """,
@@ -81,6 +82,23 @@ test "the editor reopens with the last edit and its findings, until it's accepte
     expect shown(3).contains("\nos=macos\n#| Dead rules: 0\n#| Covered rules: 0\n")
     expect read_file("shown4") is none
     expect read_file("matrix") == "{axes}os=macos\n"
+  })
+}
+
+test "the reopened editor shows a redundant rule, which can be accepted" with scenarios {
+  with_tool(() => {
+    rules = "arch=x64\nos=linux\narch=arm64\n"
+    will_type([rules])
+    expect run_command("matrix", input: "e\na\n").exit_code == 0
+    expect shown(2).ends_with("""
+      #| Covered rules: 0
+      #| Redundant rules: 1
+      #|   line 9: os=linux
+      #|     also removed by lines 8, 10
+      #| Remaining jobs: 0 of 4
+
+      """)
+    expect read_file("matrix") == "{axes}{rules}"
   })
 }
 

@@ -1,5 +1,5 @@
-// A plain model of the report, which follows SPEC.md and works on the words themselves. It calls
-// none of the program's code.
+// A plain model of the report, which follows SPEC.md and NOTES.md and works on the words
+// themselves. It calls none of the program's code.
 
 type ValueCount = Int where 1 <= it <= 3
 
@@ -56,6 +56,14 @@ pub fn write_out(shape: [Int], lines: [Line]) -> List<WrittenLine> {
   written
 }
 
+// Two conditions each, on axes with two values, so that rules overlap and are often redundant.
+pub type Pairs = List<(Pick, Pick)>
+pub const binary_shape: List<Int> = [2, 2, 2, 2]
+
+pub fn paired_lines(pairs: [(Pick, Pick)]) -> List<Line> {
+  pairs.map(((first, second)) => Line.rule([first, second]))
+}
+
 // Generated lists are short, so this makes a long one.
 pub fn many_lines(count: Size) -> List<Line> {
   List.filled_by(count, at => {
@@ -95,22 +103,46 @@ fn NumberedRule.covers(self, other: NumberedRule) -> Bool {
   is_within(@words, other.words) and (@number < other.number or not is_within(other.words, @words))
 }
 
-pub fn expect_report(report: [Str], shape: [Int], lines: [WrittenLine], first_line: Int) {
+fn NumberedRule.matches(self, job: [Text]) -> Bool { is_within(@words, job) }
+
+// Each rule is in one of these lists, which are in line order.
+data Sorted {
+  dead: List<NumberedRule>,
+  covered: List<NumberedRule>,
+  redundant: List<NumberedRule>,
+  staying: List<NumberedRule>,
+}
+
+fn sort_rules(shape: [Int], lines: [WrittenLine], first_line: Int) -> Sorted {
   jobs = all_jobs(shape)
   rules = List
     .filled_by(lines.size, at => NumberedRule { number: first_line + at, words: lines[at].words })
     .filter(rule => not rule.words.is_empty())
-  var dead = List<NumberedRule>(), covered = List<NumberedRule>(), kept = List<NumberedRule>()
+  var dead = List<NumberedRule>(), covered = List<NumberedRule>(), rest = List<NumberedRule>()
   for rule in rules {
     if not jobs.any(job => is_within(rule.words, job)) {
       dead.push(rule)
     } else if rules.any(other => other.covers(rule)) {
       covered.push(rule)
     } else {
-      kept.push(rule)
+      rest.push(rule)
     }
   }
 
+  var staying = copy rest
+  for rule in reverse rest {
+    others = staying.filter(other => other != rule)
+    if jobs.all(job => not rule.matches(job) or others.any(other => other.matches(job))) {
+      staying = others
+    }
+  }
+
+  Sorted { dead, covered, redundant: rest.filter(rule => not staying.has(rule)), staying }
+}
+
+pub fn expect_report(report: [Str], shape: [Int], lines: [WrittenLine], first_line: Int) {
+  jobs = all_jobs(shape)
+  Sorted { dead, covered, redundant, staying } = sort_rules(shape, lines, first_line)
   removed = jobs.filter(job => is_removed(job, lines))
   var expected: List<Text> = ["Removed jobs: {removed.size}"]
   for job in removed { expected.push("  {job.join(", ")}") }
@@ -120,11 +152,20 @@ pub fn expect_report(report: [Str], shape: [Int], lines: [WrittenLine], first_li
   for rule in covered {
     expected.push("  {rule.cited()}")
 
-    // Several kept rules may cover this one, and the spec doesn't say which to name.
-    allowed =
-      kept.filter(other => other.covers(rule)).map(other => "    covered by {other.cited()}")
+    // Several rules may cover this one, and the spec doesn't say which to name.
+    allowed = (redundant + staying)
+      .filter(other => other.covers(rule))
+      .map(other => "    covered by {other.cited()}")
     named = report.get(expected.size) else ""
     expected.push(allowed.first_where(line => line == named) else allowed[0])
+  }
+
+  expected.push("Redundant rules: {redundant.size}")
+  for rule in redundant {
+    sharers = staying.filter(other => jobs.any(job => rule.matches(job) and other.matches(job)))
+    noun = if sharers.size == 1 { "line" } else { "lines" }
+    expected.push("  {rule.cited()}")
+    expected.push("    also removed by {noun} {sharers.map(other => "{other.number}").join(", ")}")
   }
 
   expected.push("Remaining jobs: {jobs.size - removed.size} of {jobs.size}")

@@ -49,21 +49,24 @@ pub data Report { removed_jobs: List<Text>, findings: List<Text> }
 pub fn review(matrix: Matrix, listing: Listing, list: RuleList) -> Report {
   // The report has all that `select_jobs` and `judge` find, and nothing else.
   spec jobs = exclusions.select_jobs(matrix, list.rules)
-  spec judged = exclusions.judge(matrix, list.rules)
+  spec judged = exclusions.judge(matrix, list.rules, jobs.removed)
   claim result.removed_jobs
     == ["Removed jobs: {jobs.removed.size}".bytes]
       + jobs.removed.map(job => "  ".bytes + syntax.written_job(matrix.axes, job))
   claim result.findings
     == dead_section(listing, list, judged)
       + covered_section(listing, list, judged)
+      + redundant_section(listing, list, judged)
       + ["Remaining jobs: {jobs.remaining.size} of {matrix.jobs.size}".bytes]
 
   selection = exclusions.select_jobs(matrix, list.rules)
   var removed_jobs: List<Text> = ["Removed jobs: {selection.removed.size}"]
   for job in selection.removed { removed_jobs.push("  {syntax.job_line(matrix.axes, job)}") }
 
-  verdicts = exclusions.judge(matrix, list.rules)
-  var findings = dead_rules(listing, list, verdicts) + covered_rules(listing, list, verdicts)
+  verdicts = exclusions.judge(matrix, list.rules, selection.removed)
+  var findings = dead_rules(listing, list, verdicts)
+    + covered_rules(listing, list, verdicts)
+    + redundant_rules(listing, list, verdicts)
   findings.push("Remaining jobs: {selection.remaining.size} of {matrix.jobs.size}")
   Report { removed_jobs, findings }
 }
@@ -124,6 +127,49 @@ fn covered_rules(listing: Listing, list: RuleList, verdicts: [Verdict]) -> List<
     :covered(broad) = verdict else continue
     lines.push("  {listing.cite(list.places[at])}")
     lines.push("    covered by {listing.cite(list.places[broad])}")
+  }
+
+  lines
+}
+
+spec fn line_numbers(listing: Listing, list: RuleList, rules: [Int]) -> [u8] {
+  numbers = rules.map(rule => signed_decimal(listing.first_line + (list.places.get(rule) else -1)))
+  (if rules.size == 1 { "line " } else { "lines " }).bytes + numbers.join(", ")
+}
+
+fn name_lines(listing: Listing, list: RuleList, rules: [Size]) -> Text {
+  claim result == line_numbers(listing, list, rules)
+
+  numbers = rules.map(rule => "{listing.first_line + list.places[rule]}").join(", ")
+  if rules.size == 1 { "line {numbers}" } else { "lines {numbers}" }
+}
+
+spec fn redundant_entries(listing: Listing, list: RuleList, verdicts: [Verdict]) -> List<List<u8>> {
+  last = verdicts.last() else return []
+  at = verdicts.size - 1
+  earlier = redundant_entries(listing, list, verdicts[..at])
+  :redundant(sharers) = last else return earlier
+  earlier
+    + ["  ".bytes + rule_citation(listing, list, at)]
+    + ["    also removed by ".bytes + line_numbers(listing, list, sharers)]
+}
+
+spec fn redundant_section(listing: Listing, list: RuleList, verdicts: [Verdict]) -> List<List<u8>> {
+  count = verdicts.count(verdict => verdict is :redundant(_))
+  ["Redundant rules: ".bytes + signed_decimal(count)] + redundant_entries(listing, list, verdicts)
+}
+
+fn redundant_rules(listing: Listing, list: RuleList, verdicts: [Verdict]) -> List<Text> {
+  claim result == redundant_section(listing, list, verdicts)
+
+  var lines: List<Text> = ["Redundant rules: {verdicts.count(verdict => verdict is :redundant(_))}"]
+  spec heading = lines
+  for at, verdict in verdicts {
+    invariant lines == heading + redundant_entries(listing, list, verdicts[..at])
+
+    :redundant(sharers) = verdict else continue
+    lines.push("  {listing.cite(list.places[at])}")
+    lines.push("    also removed by {name_lines(listing, list, sharers)}")
   }
 
   lines

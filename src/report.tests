@@ -29,7 +29,24 @@ test "the report has the removed jobs, the dead rules and the covered ones" {
     "Covered rules: 1",
     "  line 11: os=macos, node=18, arch=x64",
     "    covered by line 13: node=18, os=macos",
+    "Redundant rules: 0",
     "Remaining jobs: 10 of 12",
+  ]
+}
+
+test "a redundant rule is listed with the lines that stay and share a job with it" {
+  lines: List<Text> = [
+    "os=macos, arch=x64",
+    "os=linux, node=18",
+    "",
+    "os=macos,node=20  # old",
+    "node=20, arch=arm64",
+  ]
+  expect report_on(lines, 10, sample_axes()).last_items(4) == [
+    "Redundant rules: 1",
+    "  line 13: os=macos,node=20",
+    "    also removed by lines 10, 14",
+    "Remaining jobs: 5 of 12",
   ]
 }
 
@@ -57,6 +74,11 @@ fn expect_model_report(shape: [Int], lines: [WrittenLine]) {
 
 test "the report agrees with a plain model" (shape: Shape, lines: List<Line>) {
   expect_model_report(shape, model.write_out(shape, lines))
+}
+
+test "it agrees on rules that overlap heavily" (pairs: model.Pairs) {
+  shape = model.binary_shape
+  expect_model_report(shape, model.write_out(shape, model.paired_lines(pairs)))
 }
 
 test "it agrees when an axis has no values" (shape: Shape, lines: List<Line>) {

@@ -21,6 +21,7 @@ diff - totals <<END
 Removed jobs: 100000
 Dead rules: 100
 Covered rules: 100
+Redundant rules: 0
 Remaining jobs: 900000 of 1000000
 END
 [ "$(grep -c '^  a=0, ' report)" -eq 100000 ]
