@@ -24,6 +24,18 @@ pub fn matches(rule: [Condition], job: [Int]) -> Bool {
   rule.all(condition => job.get(condition.axis) == condition.value)
 }
 
+// Sorts each rule's conditions, for a pass over the jobs. Neighboring jobs differ in their last
+// axes, so a rule then fails at the same condition for long stretches, which makes a pass several
+// times faster.
+fn in_axis_order(rules: [Rule]) -> List<Rule> {
+  claim result.size == rules.size
+  claim every at, rule in rules {
+    every job: Job { meets_all(job, result[at]) == meets_all(job, rule) }
+  }
+
+  rules.map(rule => rule.sorted_by(condition => condition.axis))
+}
+
 // Both lists are in the matrix's order.
 pub data Selection { remaining: List<Job>, removed: List<Job> }
 
@@ -38,6 +50,7 @@ pub fn select_jobs(matrix: Matrix, rules: [Rule]) -> Selection {
 
   claim has_no_repeats(result.remaining) and has_no_repeats(result.removed)
 
+  ordered = in_axis_order(rules)
   var remaining = List<Job>(), removed = List<Job>()
   for at, job in matrix.jobs {
     invariant every done: Job {
@@ -48,7 +61,7 @@ pub fn select_jobs(matrix: Matrix, rules: [Rule]) -> Selection {
       removed.has(done) == (matrix.jobs[..at].has(done) and is_excluded(done, rules))
     }
 
-    if rules.any(rule => matches(rule, job)) { removed.push(job) } else { remaining.push(job) }
+    if ordered.any(rule => matches(rule, job)) { removed.push(job) } else { remaining.push(job) }
   }
 
   Selection { remaining, removed }
@@ -216,7 +229,7 @@ pub fn judge(matrix: Matrix, rules: [Rule], removed: [Job]) -> List<Verdict> {
 
   var verdicts = List.filled_by(rules.size, at => verdict_on(matrix, rules, at))
   candidates = List.filled_by(rules.size, at => Size(at)).filter(at => verdicts[at] is :kept)
-  staying = redundancy.staying_rules(rules, candidates, removed)
+  staying = redundancy.staying_rules(in_axis_order(rules), candidates, removed)
   for at in candidates {
     if staying.has(at) { continue }
 

@@ -1,5 +1,6 @@
 #!/bin/sh
-# Reviews a matrix of a million jobs, with 201 rules, and then a list of 10,000 rules.
+# Reviews a matrix of a million jobs, with 201 rules, then a list of 10,000 rules, and then a
+# million jobs with 200 rules that overlap heavily.
 set -eu
 digits='0 1 2 3 4 5 6 7 8 9'
 
@@ -39,3 +40,21 @@ echo accept | VISUAL='echo b=1 >>' "$PROGRAM" long > report
 [ "$(grep -cx '    covered by line 10007: a=0' report)" -eq 5000 ]
 [ "$(wc -l < long)" -eq 10004 ]
 [ "$("$PROGRAM" --jobs long)" = 'a=1, b=0' ]
+
+# 20 axes, and 198 rules that the last two make redundant. Each job meets all 198 before those.
+awk 'BEGIN {
+  for (axis = 0; axis < 20; axis++) print "x" axis ": 0, 1"
+  print "[exclude]"
+  for (rule = 0; rule < 198; rule++) {
+    line = ""
+    for (i = 0; i < 12; i++) {
+      line = line (i ? ", " : "") "x" (1 + (rule + 7 * i) % 19) "=" int(rule / 2 ^ (i % 8)) % 2
+    }
+    print line
+  }
+  print "x0=0\nx0=1"
+}' > overlapping
+
+echo quit | VISUAL=true timeout 30 "$PROGRAM" overlapping | grep -v '^  x' > report
+grep -qx 'Redundant rules: 198' report
+[ "$(grep -cx '    also removed by lines 224, 225' report)" -eq 198 ]
