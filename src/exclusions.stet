@@ -151,21 +151,16 @@ spec fn is_redundant(matrix: Matrix, rules: [Rule], verdicts: [Verdict], at: Int
   }
 }
 
-// Whether deleting just this rule would bring a job back.
-pub spec fn matters(matrix: Matrix, rules: [Rule], at: Int) -> Bool {
-  any job: Job {
-    is_job(matrix.axes, job)
-      and every other, rule in rules { meets_all(job, rule) == (other == at) }
+pub spec fn are_removed(matrix: Matrix, rules: [Rule], jobs: [Job]) -> Bool {
+  every job: Job {
+    jobs.has(job) == (is_job(matrix.axes, job) and is_excluded(job, rules))
   }
 }
 
 // Gives a verdict on each rule, in order. A dead rule isn't also called covered, and neither is
-// called redundant. `removed` has the jobs that the rules remove.
+// called redundant.
 pub fn judge(matrix: Matrix, rules: [Rule], removed: [Job]) -> List<Verdict> {
-  proved require every job: Job {
-    removed.has(job) == (is_job(matrix.axes, job) and is_excluded(job, rules))
-  }
-
+  proved require are_removed(matrix, rules, removed)
   claim result.size == rules.size
   claim every at, verdict in result { (verdict is :dead) == matches_no_job(matrix, rules[at]) }
 
@@ -222,10 +217,6 @@ pub fn judge(matrix: Matrix, rules: [Rule], removed: [Job]) -> List<Verdict> {
       }
     }
   }
-
-  // Nothing is reported exactly when every rule matters.
-  claim (every verdict in result { verdict is :kept })
-    == every at in 0..rules.size { matters(matrix, rules, at) }
 
   var verdicts = List.filled_by(rules.size, at => verdict_on(matrix, rules, at))
   candidates = List.filled_by(rules.size, at => Size(at)).filter(at => verdicts[at] is :kept)

@@ -8,9 +8,10 @@ import ./draft
 import ./exclusions
 import ./matrix { Job, Matrix, has_no_repeats, is_job }
 import ./matrix_file { MatrixFile }
+import ./needless
 import ./question
 import ./report { Listing }
-import ./rule_list
+import ./rule_list { RuleList }
 import ./session
 import ./syntax
 
@@ -40,6 +41,7 @@ spec fn was_read(file: MatrixFile) -> Bool {
 }
 
 claim before print_jobs(file) { was_read(file) }
+claim before check(file) { was_read(file) }
 
 // The save is to that same file, and is made only if it still has the bytes that were read.
 claim before session.save(path, snapshot, file, _) {
@@ -66,10 +68,23 @@ claim never uses files except [
 // Opens a test matrix's exclusions in your editor, reports on them, and saves them if you accept.
 data Options {
   file: cli.File,
-  jobs: Bool,  // print the jobs that remain, and edit nothing
-}
+  jobs: Bool,   // print the jobs that remain, and edit nothing
+  check: Bool,  // report the needless rules, exit with 1 if there are any, and edit nothing
+} where not (jobs and check), "--jobs and --check can't be given together"
 
 Options is cli.Cli { file as "FILE" }
+
+fn listing_of(file: MatrixFile) -> Listing {
+  Listing { lines: file.exclusions, first_line: file.first_exclusion_line() }
+}
+
+// If any are rejected, it says why and returns none.
+fn rules_of(file: MatrixFile) -> RuleList? {
+  rule_list.read(file.axes, file.exclusions) catch rejected {
+    io.print_error(report.rejections(listing_of(file), rejected).join("\n"))
+    none
+  }
+}
 
 fn print_jobs(file: MatrixFile) -> u8 {
   claim if succeeds {
@@ -92,15 +107,28 @@ fn print_jobs(file: MatrixFile) -> u8 {
     }
   }
 
-  list = rule_list.read(file.axes, file.exclusions) catch rejected {
-    listing = Listing { lines: file.exclusions, first_line: file.first_exclusion_line() }
-    io.print_error(report.rejections(listing, rejected).join("\n"))
-    return 1
-  }
-
+  list = rules_of(file) else return 1
   selection = exclusions.select_jobs(Matrix.new(file.axes), list.rules)
   session.print_lines(selection.remaining.map(job => syntax.job_line(file.axes, job)))
   0
+}
+
+fn check(file: MatrixFile) -> u8 {
+  claim never uses files
+  claim never uses programs
+  claim never uses Stdin
+  claim if succeeds {
+    (result == 0)
+      == ((every line in file.exclusions { rule_list.is_valid(file.axes, line) })
+        and needless.every_rule_matters(file.axes, file.exclusions))
+  }
+
+  list = rules_of(file) else return 1
+  matrix = Matrix.new(file.axes)
+  selection = exclusions.select_jobs(matrix, list.rules)
+  findings = report.findings_on(matrix, listing_of(file), list, selection)
+  session.print_lines(findings.lines)
+  if findings.needless.is_empty() { 0 } else { 1 }
 }
 
 fn run(options: Options) -> u8 {
@@ -109,6 +137,7 @@ fn run(options: Options) -> u8 {
   some(bytes) = snapshot.bytes else fail io.error(path, :missing)
   file = matrix_file.parse(bytes.utf8() else fail io.error(path, :not_utf8))
   if options.jobs { return print_jobs(file) }
+  if options.check { return check(file) }
 
   match session.run(path, snapshot, file) {
     :saved => io.report(0, "Saved.")

@@ -140,13 +140,29 @@ fn sort_rules(shape: [Int], lines: [WrittenLine], first_line: Int) -> Sorted {
   Sorted { dead, covered, redundant: rest.filter(rule => not staying.has(rule)), staying }
 }
 
+// Goes by the jobs alone, and not by what the report would call each rule.
+pub fn every_rule_matters(shape: [Int], lines: [WrittenLine]) -> Bool {
+  remaining = remaining_jobs(shape, lines)
+  for at, line in lines {
+    if line.words.is_empty() { continue }
+    if remaining_jobs(shape, lines[..at] + lines[at + 1..]) == remaining { return false }
+  }
+
+  true
+}
+
 pub fn expect_report(report: [Str], shape: [Int], lines: [WrittenLine], first_line: Int) {
-  jobs = all_jobs(shape)
-  Sorted { dead, covered, redundant, staying } = sort_rules(shape, lines, first_line)
-  removed = jobs.filter(job => is_removed(job, lines))
+  removed = all_jobs(shape).filter(job => is_removed(job, lines))
   var expected: List<Text> = ["Removed jobs: {removed.size}"]
   for job in removed { expected.push("  {job.join(", ")}") }
-  expected.push("Dead rules: {dead.size}")
+  expect report.first_items(expected.size).join("\n") == expected.join("\n")
+  expect_findings(report[expected.size..], shape, lines, first_line)
+}
+
+pub fn expect_findings(report: [Str], shape: [Int], lines: [WrittenLine], first_line: Int) {
+  jobs = all_jobs(shape)
+  Sorted { dead, covered, redundant, staying } = sort_rules(shape, lines, first_line)
+  var expected: List<Text> = ["Dead rules: {dead.size}"]
   for rule in dead { expected.push("  {rule.cited()}") }
   expected.push("Covered rules: {covered.size}")
   for rule in covered {
@@ -168,6 +184,6 @@ pub fn expect_report(report: [Str], shape: [Int], lines: [WrittenLine], first_li
     expected.push("    also removed by {noun} {sharers.map(other => "{other.number}").join(", ")}")
   }
 
-  expected.push("Remaining jobs: {jobs.size - removed.size} of {jobs.size}")
+  expected.push("Remaining jobs: {remaining_jobs(shape, lines).size} of {jobs.size}")
   expect report.join("\n") == expected.join("\n")
 }

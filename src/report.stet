@@ -1,7 +1,8 @@
 // The words that the maintainer reads about a list of exclusions.
 import printf
-import ./exclusions { Verdict }
+import ./exclusions { Selection, Verdict }
 import ./matrix { Matrix }
+import ./needless
 import ./rule_list { Fault, Rejected, RuleList }
 import ./syntax
 
@@ -43,32 +44,43 @@ fn explain(fault: Fault) -> Text {
   }
 }
 
+// The report from "Dead rules" on, and the positions of the lines that it calls needless.
+pub data Findings { lines: List<Text>, needless: List<Size> = [] }
+
 // The findings are apart from the jobs, since they're also shown when the editor reopens.
-pub data Report { removed_jobs: List<Text>, findings: List<Text> }
+pub data Report { removed_jobs: List<Text>, findings: Findings }
 
 pub fn review(matrix: Matrix, listing: Listing, list: RuleList) -> Report {
   // The report has all that `select_jobs` and `judge` find, and nothing else.
   spec jobs = exclusions.select_jobs(matrix, list.rules)
-  spec judged = exclusions.judge(matrix, list.rules, jobs.removed)
   claim result.removed_jobs
     == ["Removed jobs: {jobs.removed.size}".bytes]
       + jobs.removed.map(job => "  ".bytes + syntax.written_job(matrix.axes, job))
-  claim result.findings
-    == dead_section(listing, list, judged)
-      + covered_section(listing, list, judged)
-      + redundant_section(listing, list, judged)
-      + ["Remaining jobs: {jobs.remaining.size} of {matrix.jobs.size}".bytes]
+  claim result.findings == findings_on(matrix, listing, list, jobs)
 
   selection = exclusions.select_jobs(matrix, list.rules)
   var removed_jobs: List<Text> = ["Removed jobs: {selection.removed.size}"]
   for job in selection.removed { removed_jobs.push("  {syntax.job_line(matrix.axes, job)}") }
 
-  verdicts = exclusions.judge(matrix, list.rules, selection.removed)
-  var findings = dead_rules(listing, list, verdicts)
+  Report { removed_jobs, findings: findings_on(matrix, listing, list, selection) }
+}
+
+pub fn findings_on(matrix: Matrix, listing: Listing, list: RuleList, jobs: Selection) -> Findings {
+  proved require exclusions.are_removed(matrix, list.rules, jobs.removed)
+  spec judged = exclusions.judge(matrix, list.rules, jobs.removed)
+  claim result.lines
+    == dead_section(listing, list, judged)
+      + covered_section(listing, list, judged)
+      + redundant_section(listing, list, judged)
+      + ["Remaining jobs: {jobs.remaining.size} of {matrix.jobs.size}".bytes]
+  claim result.needless == needless.places(list, judged)
+
+  verdicts = exclusions.judge(matrix, list.rules, jobs.removed)
+  var lines = dead_rules(listing, list, verdicts)
     + covered_rules(listing, list, verdicts)
     + redundant_rules(listing, list, verdicts)
-  findings.push("Remaining jobs: {selection.remaining.size} of {matrix.jobs.size}")
-  Report { removed_jobs, findings }
+  lines.push("Remaining jobs: {jobs.remaining.size} of {matrix.jobs.size}")
+  Findings { lines, needless: needless.places(list, verdicts) }
 }
 
 spec fn rule_citation(listing: Listing, list: RuleList, rule: Int) -> [u8] {

@@ -10,7 +10,7 @@ fn report_on(lines: [Text], first_line: Int, axes: [Axis]) -> List<Text> {
   matrix = Matrix.new(axes)
   list = rule_list.read(matrix.axes, lines) catch rejected { return rejections(listing, rejected) }
   report = review(matrix, listing, list)
-  report.removed_jobs + report.findings
+  report.removed_jobs + report.findings.lines
 }
 
 test "the report has the removed jobs, the dead rules and the covered ones" {

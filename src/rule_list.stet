@@ -34,7 +34,7 @@ spec fn has_term(axes: [Axis], job: [Int], term: Term) -> Bool {
   }
 }
 
-spec fn line_matches(axes: [Axis], line: Str, job: [Int]) -> Bool {
+pub spec fn line_matches(axes: [Axis], line: Str, job: [Int]) -> Bool {
   terms_of(line).size > 0 and every term in terms_of(line) { has_term(axes, job, term) }
 }
 

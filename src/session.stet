@@ -112,7 +112,7 @@ fn open_editor(axes: [Axis], shown: [Text], findings: [Text]) -> List<Text> {
 spec fn has_printed_report(matrix: Matrix, lines: [Text], list: RuleList) -> Bool {
   listing = Listing { lines, first_line: draft.first_exclusion_line(matrix.axes) }
   reviewed = report.review(matrix, listing, list)
-  io.printed() == as_output(reviewed.removed_jobs) + as_output(reviewed.findings)
+  io.printed() == as_output(reviewed.removed_jobs) + as_output(reviewed.findings.lines)
     and io.with_stdout never failed
 }
 
@@ -137,7 +137,7 @@ fn review_and_ask(matrix: Matrix, lines: [Text], edit findings: List<Text>) -> C
   }
 
   reviewed = report.review(matrix, listing, list)
-  findings = reviewed.findings
+  findings = reviewed.findings.lines
   print_lines(reviewed.removed_jobs)
   print_lines(findings)
   question.ask([:accept, :edit_again, :quit])

@@ -58,3 +58,8 @@ awk 'BEGIN {
 echo quit | VISUAL=true timeout 30 "$PROGRAM" overlapping | grep -v '^  x' > report
 grep -qx 'Redundant rules: 198' report
 [ "$(grep -cx '    also removed by lines 224, 225' report)" -eq 198 ]
+
+code=0
+timeout 30 "$PROGRAM" --check overlapping > checked || code=$?
+[ "$code" = 1 ]
+[ "$(grep -cx '    also removed by lines 220, 221' checked)" -eq 198 ]
