@@ -10,6 +10,11 @@ const axes = "os: linux, macos\narch: x64, arm64\n\n[exclude]\n"
 const three_axes = "os: linux, macos\nnode: 20, 22\narch: x64, arm64\n[exclude]\n"
 const original = "{axes}# no runners\nos=macos, arch=x64\n"
 
+const short_question = "What next? [a] Accept and save  [e] Edit again  [q] Quit without saving\n"
+
+const long_question = "What next? [a] Accept and save  [e] Edit again  "
+  + "[d] Delete the needless rules  [q] Quit without saving\n"
+
 fn with_tool(scene: fn()) {
   scenarios.run(
     main,
@@ -64,7 +69,7 @@ test "the editor shows the axes above the rules, and accepting saves the edit" w
         Remaining jobs: 2 of 4
 
         """,
-      stderr: "What next? [a] Accept and save  [e] Edit again  [q] Quit without saving\nSaved.\n",
+      stderr: "{long_question}Saved.\n",
     }
 
     expect shown(1).contains("#|   os: linux, macos\n#|   arch: x64, arm64\n")
@@ -727,4 +732,117 @@ fn expect_model_check(shape: [Int], lines: [WrittenLine]) {
 test "--check passes exactly when every rule matters" (shape: Shape, lines: List<Line>)
     with scenarios {
   with_tool(() => expect_model_check(shape, model.write_out(shape, lines)))
+}
+
+const apple_rules = "# Apple\nos=macos, arch=x64\nnode=20, arch=arm64  # no build\n\n"
+const old_rule = "os=macos, node=20  # old\n"
+
+test "deleting takes out the needless line, reports again, and saves on acceptance" with scenarios {
+  with_tool(() => {
+    ending = each("\n", "\r\n")
+    write_file("matrix", "{three_axes}{apple_rules}{old_rule}".replace("\n", ending))
+    ran = run_command("matrix", input: "d\na\n")
+    same = """
+      Removed jobs: 4
+        os=linux, node=20, arch=arm64
+        os=macos, node=20, arch=x64
+        os=macos, node=20, arch=arm64
+        os=macos, node=22, arch=x64
+      Dead rules: 0
+      Covered rules: 0
+      """
+    expect ran.exit_code == 0
+    expect ran.stdout == """
+      {same}
+      Redundant rules: 1
+        line 13: os=macos, node=20
+          also removed by lines 10, 11
+      Remaining jobs: 4 of 8
+      {same}
+      Redundant rules: 0
+      Remaining jobs: 4 of 8
+
+      """
+    expect ran.stderr.starts_with(long_question)
+    expect ran.stderr.ends_with("{short_question}Saved.\n")
+    expect read_file("matrix") == "{three_axes}{apple_rules}".replace("\n", ending)
+    expect read_file("shown2") is none and temp_files().is_empty()
+  })
+}
+
+test "quitting after a deletion leaves the file alone, and keeps a copy" with scenarios {
+  with_tool(() => {
+    write_file("matrix", "{three_axes}{old_rule}{apple_rules}")
+    ran = run_command("matrix", input: each("d\nq\n", "delete\n", "d\nd\ne\nq\n"))
+    expect ran.exit_code == 1 and ran.stderr.ends_with("were:\n{apple_rules}Nothing was saved.\n")
+    expect read_file("matrix") == "{three_axes}{old_rule}{apple_rules}"
+    expect temp_files() == [apple_rules] and read_file(named_copy(ran.stderr)) == apple_rules
+  })
+}
+
+test "the copy is up to date after a deletion that undoes the edit" with scenarios {
+  with_tool(() => {
+    write_file("matrix", "{three_axes}{apple_rules}")
+    will_type(["{apple_rules}{old_rule}"])
+    expect run_command("matrix", input: "d\nq\n").exit_code == 1
+    expect temp_files() == [apple_rules]
+  })
+}
+
+test "a deletion isn't offered if no rule is needless, or any is rejected" with scenarios {
+  with_tool(() => {
+    // The first round has a needless rule, which the second mustn't remember.
+    will_type([
+      "os=linux\nos=linux\n",
+      each("os=linux\narch=x64\n", "os=linux\nos=linux\nos=beos\n"),
+    ])
+    ran = run_command("matrix", input: "e\nd\ndelete\nq\n")
+    expect ran.exit_code == 1
+    expect ran.stderr.count("What next?") == 4 and ran.stderr.count("[d]") == 1
+    expect temp_files() == [read_file("typed2") else panic("it was typed")]
+  })
+}
+
+test "a deletion isn't saved over what another maintainer saved first" with scenarios {
+  with_tool(() => {
+    write_file("matrix", "{three_axes}{apple_rules}{old_rule}")
+    write_file("typed2", "os=linux\n")
+    first = start_until_asked()
+    second = start_until_asked()
+    first.type_text("d\r")
+    expect becomes_true(5s, () => first.terminal_output().contains("Redundant rules: 0"))
+    second.type_text("a\r")
+    expect second.wait_for_exit(5s) == 0
+    first.type_text("a\r")
+    expect first.wait_for_exit(5s) == 2
+    expect read_file("matrix") == "{three_axes}os=linux\n"
+    expect temp_files() == [apple_rules]
+  })
+}
+
+// Types the lines, and then deletes, edits again and accepts.
+fn expect_model_deletion(shape: [Int], lines: [WrittenLine]) {
+  head = "{model.axis_lines(shape).join("\n")}\n[exclude]\n"
+  write_file("matrix", head)
+  will_type([as_text(lines)])
+  ran = run_command("matrix", input: "d\ne\na\n")
+
+  left = model.without_needless(shape, lines)
+  expect_reports(ran.stdout, shape, if left == lines { [lines, left] } else { [lines, left, left] })
+  expect shown(2).contains("here.\n{as_text(left)}#| Dead rules: 0\n")
+  expect ran.exit_code == 0 and read_file("matrix") == head + as_text(left)
+
+  expect model.remaining_jobs(shape, left) == model.remaining_jobs(shape, lines)
+  expect model.every_rule_matters(shape, left)
+  expect run_command("matrix --check").exit_code == 0
+}
+
+test "a deletion leaves the same jobs, and only rules that matter" (shape: Shape, lines: List<Line>)
+    with scenarios {
+  with_tool(() => expect_model_deletion(shape, model.write_out(shape, lines)))
+}
+
+test "it does when the rules overlap heavily" (pairs: model.Pairs) with scenarios {
+  shape = model.binary_shape
+  with_tool(() => expect_model_deletion(shape, model.write_out(shape, model.paired_lines(pairs))))
 }

@@ -140,6 +140,16 @@ fn sort_rules(shape: [Int], lines: [WrittenLine], first_line: Int) -> Sorted {
   Sorted { dead, covered, redundant: rest.filter(rule => not staying.has(rule)), staying }
 }
 
+pub fn without_needless(shape: [Int], lines: [WrittenLine]) -> List<WrittenLine> {
+  staying = sort_rules(shape, lines, 0).staying
+  var left = List<WrittenLine>()
+  for at, line in lines {
+    if line.words.is_empty() or staying.any(rule => rule.number == at) { left.push(line) }
+  }
+
+  left
+}
+
 // Goes by the jobs alone, and not by what the report would call each rule.
 pub fn every_rule_matters(shape: [Int], lines: [WrittenLine]) -> Bool {
   remaining = remaining_jobs(shape, lines)

@@ -9,6 +9,7 @@ import extra/prompt
 pub table Choice | label: Str {
   accept         | "Accept and save"
   edit_again     | "Edit again"
+  delete         | "Delete the needless rules"
   quit           | "Quit without saving"
 }
 

@@ -1,8 +1,13 @@
 import server/scenarios { becomes_true, run_command, start_command }
 
-// Asks once, and prints the answer. With an argument, accepting isn't offered.
+// Asks once, and prints the answer. An argument says what kind of report it follows.
 fn main() -> u8 {
-  choices: List<Choice> = if Env.args().is_empty() { copy Choice.all } else { [:edit_again, :quit] }
+  choices: List<Choice> = match Env.args() {
+    ["rejected"] => [:edit_again, :quit]
+    ["needless"] => copy Choice.all
+    else => [:accept, :edit_again, :quit]
+  }
+
   choice = ask(choices) catch _ { return 2 }
   Console.print(choice.name)
   0
@@ -38,12 +43,42 @@ test "the menu has only the choices that are offered" with scenarios {
   })
 }
 
+test "in the menu, a choice's initial picks it" with scenarios {
+  scenarios.run(main, autostart: false, () => {
+    for (report, keys, expected) in [
+      ("needless", "a", "accept"),
+      ("needless", "e", "edit_again"),
+      ("needless", "d", "delete"),
+      ("needless", "q", "quit"),
+      ("needless", "\u{1b}[B\u{1b}[B", "delete"),
+      ("needless", "s", "accept"),
+      ("", "a", "accept"),
+      ("", "e", "edit_again"),
+      ("", "q", "quit"),
+      ("rejected", "e", "edit_again"),
+      ("rejected", "q", "quit"),
+      // When it isn't offered, d filters the menu as any letter does, but never accepts.
+      ("", "d", "edit_again"),
+      ("rejected", "d", "edit_again"),
+    ] {
+      process = start_command(report, has_terminal: true)
+      expect becomes_true(1s, () => process.terminal_output().contains("Quit without saving"))
+      process.type_text("{keys}\r")
+      expect process.wait_for_exit(5s) == 0
+      expect (report, keys, process.terminal_output().trim().ends_with(expected))
+        == (report, keys, true)
+    }
+  })
+}
+
 test "without a terminal, it asks until a line names a choice" with scenarios {
   scenarios.run(main, autostart: false, () => {
     expect run_command("", input: "a\n").stdout == "accept\n"
     expect run_command("", input: "\nabort\n Edit \n").stdout == "edit_again\n"
     expect run_command("", input: "").stdout == "quit\n"
     expect run_command("rejected", input: "a\naccept\nq\n").stdout == "quit\n"
+    expect run_command("needless", input: each("d\n", "delete\n")).stdout == "delete\n"
+    expect run_command(each("", "rejected"), input: "d\ndelete\nq\n").stdout == "quit\n"
   })
 }
 

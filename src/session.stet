@@ -7,8 +7,9 @@ import ./backup { Backup }
 import ./draft
 import ./matrix { Axis, Matrix }
 import ./matrix_file { MatrixFile }
+import ./needless
 import ./question { Choice }
-import ./report { Listing }
+import ./report { Findings, Listing }
 import ./rule_list { RuleList }
 
 pub type Outcome = saved | not_accepted
@@ -35,10 +36,10 @@ fn ending(status: exec.ExitStatus) -> Text {
 pub fn run(path: Path, snapshot: Snapshot, file: MatrixFile) -> Outcome {
   claim if succeeds { (result is :saved) == (save returned _) }
 
-  // The editor is given the file's lines, and after that the last edit.
+  // The editor is given the file's lines, and after that the last edit, which may be a deletion.
   claim before open_editor(_, shown, _) {
     if open_editor called {
-      last open_editor returned previous and previous == shown
+      last review_and_ask(_, reviewed, _) returned :edit_again and reviewed == shown
     } else {
       shown == file.exclusions
     }
@@ -80,15 +81,23 @@ fn edit_and_save(
   matrix = Matrix.new(file.axes)
 
   backup = Backup.new()
-  var findings = List<Text>()
+  var findings = Findings { lines: [] }, choice = Choice.edit_again
   loop {
-    lines = open_editor(matrix.axes, lines, findings)
-    if lines != file.exclusions { backup.keep(lines) }
-    match review_and_ask(matrix, lines, edit findings) {
+    match choice {
+      :edit_again => {
+        lines = open_editor(matrix.axes, lines, findings.lines)
+        if lines != file.exclusions { backup.keep(lines) }
+      }
+      :delete => {
+        // Even if this leaves the file's own lines, the copy shouldn't have the deleted rules.
+        lines = needless.delete(lines, findings.needless)
+        backup.keep(lines)
+      }
       :accept => break
-      :edit_again => {}
       :quit => return :not_accepted
     }
+
+    choice = review_and_ask(matrix, lines, edit findings)
   }
 
   // Even unchanged rules are saved, since an earlier run's save may not have reached the disk.
@@ -116,8 +125,8 @@ spec fn has_printed_report(matrix: Matrix, lines: [Text], list: RuleList) -> Boo
     and io.with_stdout never failed
 }
 
-// Leaves in `findings` what the editor should show if it's reopened.
-fn review_and_ask(matrix: Matrix, lines: [Text], edit findings: List<Text>) -> Choice {
+// Leaves in `findings` what the editor should show if it's reopened, and what a deletion takes out.
+fn review_and_ask(matrix: Matrix, lines: [Text], edit findings: Findings) -> Choice {
   // Accepting is offered only below the report, and whenever the rules can be read.
   claim before question.ask(choices) {
     if rule_list.read(matrix.axes, lines) returns list {
@@ -127,20 +136,28 @@ fn review_and_ask(matrix: Matrix, lines: [Text], edit findings: List<Text>) -> C
     }
   }
 
+  // Deleting is offered exactly when the rules can be read and one of them doesn't matter.
+  claim before question.ask(choices) {
+    choices.has(:delete)
+      == ((every line in lines { rule_list.is_valid(matrix.axes, line) })
+        and not needless.every_rule_matters(matrix.axes, lines))
+  }
+
   claim if succeeds { last question.ask returned answer and answer == result }
 
   listing = Listing { lines, first_line: draft.first_exclusion_line(matrix.axes) }
   list = rule_list.read(matrix.axes, lines) catch rejected {
-    findings = report.rejections(listing, rejected)
-    print_lines(findings)
+    findings = Findings { lines: report.rejections(listing, rejected) }
+    print_lines(findings.lines)
     return question.ask([:edit_again, :quit])
   }
 
   reviewed = report.review(matrix, listing, list)
-  findings = reviewed.findings.lines
+  findings = reviewed.findings
   print_lines(reviewed.removed_jobs)
-  print_lines(findings)
-  question.ask([:accept, :edit_again, :quit])
+  print_lines(findings.lines)
+  if findings.needless.is_empty() { return question.ask([:accept, :edit_again, :quit]) }
+  question.ask([:accept, :edit_again, :delete, :quit])
 }
 
 fn save(path: Path, snapshot: Snapshot, file: MatrixFile, lines: [Text]) {

@@ -63,3 +63,8 @@ code=0
 timeout 30 "$PROGRAM" --check overlapping > checked || code=$?
 [ "$code" = 1 ]
 [ "$(grep -cx '    also removed by lines 220, 221' checked)" -eq 198 ]
+
+printf 'delete\naccept\n' | VISUAL=true timeout 30 "$PROGRAM" overlapping | grep -v '^ ' > report
+[ "$(grep -cx 'Removed jobs: 1048576' report)" -eq 2 ]
+[ "$(sed 1,21d overlapping | tr '\n' ' ')" = 'x0=0 x0=1 ' ]
+"$PROGRAM" --check overlapping > checked

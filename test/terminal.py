@@ -53,6 +53,17 @@ wait_for("Saved.")
 assert os.waitpid(pid, 0)[1] == 0
 assert matrix.read_text() == AXES + "os=macos, arch=x64\n"
 
+# The menu's d deletes a needless rule, with no editor.
+pid, terminal = start()
+answer("type a rule:", "os=macos, os=linux\r")
+wait_for("Dead rules: 1")
+answer("Delete the needless rules", "d\r")
+wait_for("Dead rules: 0")
+answer("Quit without saving", "a\r")
+wait_for("Saved.")
+assert os.waitpid(pid, 0)[1] == 0
+assert matrix.read_text() == AXES
+
 # Ctrl-C in the middle of a long report ends the run, and the edit is left in a file.
 LARGE = "".join(f"{axis}: 0, 1, 2, 3, 4, 5, 6, 7, 8, 9\n" for axis in "abcde")
 matrix.write_text(LARGE)
