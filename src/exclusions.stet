@@ -71,6 +71,12 @@ pub fn select_jobs(matrix: Matrix, rules: [Rule]) -> Selection {
 // kept rules that share a job with it. All but the kept rules are needless.
 pub type Verdict = kept | dead | covered(Size) | redundant(List<Size>)
 
+pub spec fn is_rising(places: [Int]) -> Bool {
+  every later in 0..places.size {
+    every earlier in 0..later { places[earlier] < places[later] }
+  }
+}
+
 pub spec fn is_subset(fewer: [Condition], more: [Condition]) -> Bool {
   every condition in fewer { more.has(condition) }
 }
@@ -116,8 +122,65 @@ pub spec fn matches_no_job(matrix: Matrix, rule: [Condition]) -> Bool {
   every job: Job { not (is_job(matrix.axes, job) and meets_all(job, rule)) }
 }
 
+spec fn never_clash(one: [Condition], other: [Condition]) -> Bool {
+  every mine in one {
+    every theirs in other { mine.axis != theirs.axis or mine.value == theirs.value }
+  }
+}
+
+// The job, with the values that the rule asks for in place of its own.
+spec fn adjusted(job: [Int], rule: [Condition]) -> [Int] {
+  claim result.size == job.size
+  claim every axis, value in result {
+    (any condition in rule { condition.axis == axis and condition.value == value })
+      or (value == job[axis] and every condition in rule { condition.axis != axis })
+  }
+
+  range_list(0, job.size).map(axis => {
+    if rule.find_where(condition => condition.axis == axis) is some(at) {
+      Int(rule[at].value)
+    } else {
+      job[axis]
+    }
+  })
+}
+
+spec fn is_in_matrix(matrix: Matrix, rule: [Condition]) -> Bool {
+  every condition in rule {
+    condition.axis < matrix.axes.size and condition.value < matrix.axes[condition.axis].values.size
+  }
+}
+
+// A job of one rule can be adjusted to match another as well, unless the two clash.
+proof fn adjust_to_share(matrix: Matrix, job: Job, one: [Condition], other: [Condition]) {
+  require is_job(matrix.axes, job) and meets_all(job, other)
+  require is_in_matrix(matrix, one) and never_clash(one, one) and never_clash(one, other)
+  claim share_a_job(matrix, one, other)
+
+  shared = adjusted(job, one)
+  prove is_job(matrix.axes, shared)
+  prove meets_all(shared, one)
+  prove meets_all(shared, other)
+}
+
+proof fn live_rules_share_unless_they_clash(matrix: Matrix, one: [Condition], other: [Condition]) {
+  require not matches_no_job(matrix, one) and not matches_no_job(matrix, other)
+  claim share_a_job(matrix, one, other) == never_clash(one, other)
+
+  prove is_in_matrix(matrix, one) and never_clash(one, one)
+  prove every job: Job {
+    if is_job(matrix.axes, job) and meets_all(job, other) and never_clash(one, other) {
+      share_a_job(matrix, one, other)
+    }
+  } by {
+    adjust_to_share(matrix, job, one, other)
+  }
+}
+
 // Whether the two never ask for different values of one axis.
 fn agree(one: [Condition], other: [Condition]) -> Bool {
+  claim result == never_clash(one, other)
+
   one.all(mine => other.all(theirs => mine.axis != theirs.axis or mine.value == theirs.value))
 }
 
@@ -129,7 +192,10 @@ fn is_dead(matrix: Matrix, rule: [Condition]) -> Bool {
     condition => matrix.axes.get(condition.axis) is some(axis)
       and condition.value < axis.values.size
   )
-  matrix.jobs.is_empty() or not is_in_range or not agree(rule, rule)
+  if matrix.jobs.is_empty() or not is_in_range or not agree(rule, rule) { return true }
+
+  proof adjust_to_share(matrix, matrix.jobs[0], rule, [])
+  false
 }
 
 pub spec fn share_a_job(matrix: Matrix, one: [Condition], other: [Condition]) -> Bool {
@@ -138,14 +204,45 @@ pub spec fn share_a_job(matrix: Matrix, one: [Condition], other: [Condition]) ->
   }
 }
 
-// Whether each of a rule's jobs is matched by another that isn't set aside when its turn comes. The
+// Whether another rule matches the job, and hasn't been set aside when this one's turn comes. The
 // turns go from the last rule to the first.
-spec fn is_redundant(matrix: Matrix, rules: [Rule], verdicts: [Verdict], at: Int) -> Bool {
-  every job: Job {
-    if is_job(matrix.axes, job) and meets_all(job, rules[at]) {
-      any other, verdict in verdicts {
-        meets_all(job, rules[other])
-          and ((other != at and verdict is :kept) or (other < at and verdict is :redundant(_)))
+spec fn has_stand_in(job: [Int], rules: [Rule], verdicts: [Verdict], at: Int) -> Bool {
+  any other, rule in rules {
+    meets_all(job, rule)
+      and other < verdicts.size
+      and ((other != at and verdicts[other] is :kept)
+        or (other < at and verdicts[other] is :redundant(_)))
+  }
+}
+
+// Of the rules that aren't dead or covered, just those with a stand-in for each job are redundant.
+spec fn finds_the_redundant(jobs: [Job], rules: [Rule], verdicts: [Verdict]) -> Bool {
+  verdicts.size == rules.size and every at, verdict in verdicts {
+    if verdict is :kept | :redundant(_) {
+      (verdict is :redundant(_)) == every job in jobs {
+        if meets_all(job, rules[at]) { has_stand_in(job, rules, verdicts, at) }
+      }
+    }
+  }
+}
+
+// Deleting every rule that isn't kept, all at once, brings no job back.
+pub spec fn keeps_enough(matrix: Matrix, rules: [Rule], verdicts: [Verdict]) -> Bool {
+  verdicts.size == rules.size and every job: Job {
+    if is_job(matrix.axes, job) and is_excluded(job, rules) {
+      any at in 0..rules.size { verdicts[at] is :kept and meets_all(job, rules[at]) }
+    }
+  }
+}
+
+// Deleting any one more would, since each kept rule has a job that no other kept rule matches.
+pub spec fn keeps_no_more(matrix: Matrix, rules: [Rule], verdicts: [Verdict]) -> Bool {
+  verdicts.size == rules.size and every at, verdict in verdicts {
+    if verdict is :kept {
+      any job: Job {
+        is_job(matrix.axes, job) and every other, rule in rules {
+          if verdicts[other] is :kept { meets_all(job, rule) == (other == at) }
+        }
       }
     }
   }
@@ -185,53 +282,146 @@ pub fn judge(matrix: Matrix, rules: [Rule], removed: [Job]) -> List<Verdict> {
     }
   }
 
-  // Of the other rules, just the redundant ones are called that.
-  claim every at, verdict in result {
-    if verdict is :kept | :redundant(_) {
-      (verdict is :redundant(_)) == is_redundant(matrix, rules, result, at)
-    }
-  }
+  claim finds_the_redundant(removed, rules, result)
 
   // A redundant rule names each kept rule that shares a job with it, in order, and no other.
   claim every at, verdict in result {
     if verdict is :redundant(sharers) {
-      sharers == range_list(0, rules.size)
-        .filter(other => result[other] is :kept and share_a_job(matrix, rules[at], rules[other]))
-    }
-  }
-
-  // Deleting every rule that's reported, all at once, brings no job back.
-  claim every job: Job {
-    if is_job(matrix.axes, job) and is_excluded(job, rules) {
-      any at in 0..rules.size { result[at] is :kept and meets_all(job, rules[at]) }
-    }
-  }
-
-  // Deleting any one more would: each kept rule has a job that no other kept rule matches.
-  claim every at, verdict in result {
-    if verdict is :kept {
-      any job: Job {
-        is_job(matrix.axes, job) and every other, rule in rules {
-          if result[other] is :kept { meets_all(job, rule) == (other == at) }
-        }
+      is_rising(sharers) and every other: Size {
+        sharers.has(other)
+          == (other < rules.size
+            and result[other] is :kept
+            and share_a_job(matrix, rules[at], rules[other]))
       }
     }
   }
 
-  var verdicts = List.filled_by(rules.size, at => verdict_on(matrix, rules, at))
-  candidates = List.filled_by(rules.size, at => Size(at)).filter(at => verdicts[at] is :kept)
-  staying = redundancy.staying_rules(in_axis_order(rules), candidates, removed)
-  for at in candidates {
-    if staying.has(at) { continue }
+  claim keeps_enough(matrix, rules, result)
+  claim keeps_no_more(matrix, rules, result)
 
-    // Two rules that aren't dead share a job unless they disagree.
-    verdicts[at] = :redundant(staying.filter(other => agree(rules[at], rules[other])))
+  verdicts = mark_redundant(rules, dead_and_covered(matrix, rules), removed)
+  prove every at, one in rules {
+    every other, another in rules {
+      if verdicts[at] is not :dead and verdicts[other] is not :dead {
+        share_a_job(matrix, one, another) == never_clash(one, another)
+      }
+    }
+  } by {
+    live_rules_share_unless_they_clash(matrix, one, another)
+  }
+
+  prove every job: Job {
+    if is_job(matrix.axes, job) and is_excluded(job, rules) {
+      any at in 0..rules.size { verdicts[at] is :kept and meets_all(job, rules[at]) }
+    }
+  } by {
+    a_kept_rule_matches(job, removed, rules, verdicts)
+  }
+
+  proof each_kept_rule_has_its_own_job(matrix, removed, rules, verdicts)
+  verdicts
+}
+
+// The first rule to match the job is either kept, or has a stand-in that is.
+proof fn a_kept_rule_matches(job: Job, jobs: [Job], rules: [Rule], verdicts: [Verdict]) {
+  require finds_the_redundant(jobs, rules, verdicts) and jobs.has(job)
+  require any at, rule in rules {
+    verdicts[at] is :kept | :redundant(_) and meets_all(job, rule)
+  }
+
+  claim any at in 0..rules.size { verdicts[at] is :kept and meets_all(job, rules[at]) }
+
+  positions = range_list(0, rules.size)
+  found =
+    positions.find_where(at => verdicts[at] is :kept | :redundant(_) and meets_all(job, rules[at]))
+  prove every at in 0..rules.size { positions[at] == at }
+  if found is some(first) {
+    prove verdicts[first] is :kept or has_stand_in(job, rules, verdicts, first)
+  }
+}
+
+proof fn each_kept_rule_has_its_own_job(
+  matrix: Matrix,
+  jobs: [Job],
+  rules: [Rule],
+  verdicts: [Verdict],
+) {
+  require finds_the_redundant(jobs, rules, verdicts)
+  require every job in jobs { is_job(matrix.axes, job) }
+  claim keeps_no_more(matrix, rules, verdicts)
+}
+
+// Changes :kept to :redundant wherever the other rules make it so.
+fn mark_redundant(rules: [Rule], earlier: [Verdict], jobs: [Job]) -> List<Verdict> {
+  require earlier.size == rules.size
+  proved require every verdict in earlier { verdict is not :redundant(_) }
+  claim finds_the_redundant(jobs, rules, result)
+  claim every at, verdict in earlier {
+    if verdict is :kept { result[at] is :kept | :redundant(_) } else { result[at] == verdict }
+  }
+
+  claim every at, verdict in result {
+    if verdict is :redundant(sharers) {
+      is_rising(sharers) and every other: Size {
+        sharers.has(other)
+          == (other < rules.size
+            and result[other] is :kept
+            and never_clash(rules[at], rules[other]))
+      }
+    }
+  }
+
+  candidates = List.filled_by(rules.size, at => Size(at)).filter(at => earlier[at] is :kept)
+  prove is_rising(candidates)
+  prove every at: Size {
+    candidates.has(at) == (at < rules.size and earlier[at] is :kept)
+  }
+
+  ordered = in_axis_order(rules)
+  staying = redundancy.staying_rules(ordered, candidates, jobs)
+  verdicts = List.filled_by(rules.size, at => {
+    if earlier[at] is not :kept or staying.has(at) { return earlier[at] }
+    Verdict.redundant(agreeing(rules, staying, rules[at]))
+  })
+
+  prove every at, verdict in verdicts { (verdict is :kept) == staying.has(at) }
+  prove every at, verdict in verdicts { (verdict is :kept | :redundant(_)) == candidates.has(at) }
+  prove every at in 0..rules.size {
+    every job in jobs {
+      has_stand_in(job, rules, verdicts, at)
+        == redundancy.has_other_rule(job, ordered, at, candidates, staying)
+    }
   }
 
   verdicts
 }
 
-// Calls a rule kept if it's neither dead nor covered.
+// Two rules that aren't dead share a job exactly when they agree.
+fn agreeing(rules: [Rule], among: [Size], rule: [Condition]) -> List<Size> {
+  proved require is_rising(among) and every at in among { at < rules.size }
+  claim is_rising(result)
+  claim every at: Size {
+    result.has(at) == (among.has(at) and never_clash(rule, rules[at]))
+  }
+
+  among.filter(at => agree(rule, rules[at]))
+}
+
+// Calls a rule kept if it's neither.
+fn dead_and_covered(matrix: Matrix, rules: [Rule]) -> List<Verdict> {
+  claim keeps_enough(matrix, rules, result)
+  claim every at, verdict in result {
+    (verdict is :dead) == matches_no_job(matrix, rules[at]) and match verdict {
+      :kept => every other in 0..rules.size { not covers(rules, other, at) }
+      :dead => true
+      :covered(broad) => covers(rules, broad, at) and result[broad] is :kept
+      :redundant(_) => false
+    }
+  }
+
+  List.filled_by(rules.size, at => verdict_on(matrix, rules, at))
+}
+
 fn verdict_on(matrix: Matrix, rules: [Rule], at: Size) -> Verdict {
   require at < rules.size
 

@@ -27,11 +27,10 @@ claim before session.save(_, _, _, _) { last question.ask returned :accept }
 // They're the lines that the editor was last closed with, or what a deletion left of those.
 claim before session.save(_, _, _, lines) {
   last user.any_editor returned :saved(edited)
-    and last session.open_editor(_, shown, _) returned _
-    and (lines == draft.exclusions_in(edited, shown)
-      or (last needless.delete(longer, _) returned shorter
-        and longer == draft.exclusions_in(edited, shown)
-        and shorter == lines))
+    and last session.open_editor(_, shown, _) returned closed
+    and closed == draft.exclusions_in(edited, shown)
+    and (lines == closed
+      or last needless.delete(longer, _) returned shorter and longer == closed and shorter == lines)
 }
 
 // A deletion is made only when it's asked for, of the lines that the last report called needless.
@@ -40,16 +39,6 @@ claim before needless.delete(lines, places) {
     and last report.review(_, listing, _) returned reviewed
     and listing.lines == lines
     and reviewed.findings.needless == places
-}
-
-// It leaves exactly the same jobs, and then every rule matters.
-claim before session.review_and_ask(expanded, lines, _) {
-  if last question.ask returned :delete {
-    last needless.delete(longer, _) returned shorter
-      and shorter == lines
-      and needless.remove_the_same_jobs(expanded.axes, longer, shorter)
-      and needless.every_rule_matters(expanded.axes, shorter)
-  }
 }
 
 // The matrix is all that was read from its file.

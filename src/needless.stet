@@ -1,8 +1,10 @@
 // The lines of an exclusion list whose rules are dead, covered or redundant.
-import ./exclusions { Verdict }
-import ./matrix { Axis, Job, is_job }
-import ./rule_list { RuleList, line_matches, lines_remove }
+import ./exclusions { Verdict, is_excluded, is_rising, keeps_enough, keeps_no_more, meets_all }
+import ./matrix { Axis, Job, Matrix, is_job }
+import ./rule_list { RuleList, is_read_from, line_matches, lines_remove }
 import ./syntax { terms_of }
+
+spec fn has_rule(line: Str) -> Bool { terms_of(line).size > 0 }
 
 // Whether deleting just this line would bring a job back.
 spec fn matters(axes: [Axis], lines: [Text], place: Int) -> Bool {
@@ -13,7 +15,7 @@ spec fn matters(axes: [Axis], lines: [Text], place: Int) -> Bool {
 }
 
 pub spec fn every_rule_matters(axes: [Axis], lines: [Text]) -> Bool {
-  every place, line in lines { terms_of(line).is_empty() or matters(axes, lines, place) }
+  every place, line in lines { not has_rule(line) or matters(axes, lines, place) }
 }
 
 pub spec fn remove_the_same_jobs(axes: [Axis], one: [Text], other: [Text]) -> Bool {
@@ -24,23 +26,133 @@ pub spec fn remove_the_same_jobs(axes: [Axis], one: [Text], other: [Text]) -> Bo
   }
 }
 
-// The positions of their lines.
+spec fn only_rules_go(lines: [Text], gone: [Int]) -> Bool {
+  every place in gone { 0 <= place < lines.size and has_rule(lines[place]) }
+}
+
+spec fn leaves_enough(axes: [Axis], lines: [Text], gone: [Int]) -> Bool {
+  every job: Job {
+    if is_job(axes, job) and lines_remove(axes, lines, job) {
+      any place, line in lines { not gone.has(place) and line_matches(axes, line, job) }
+    }
+  }
+}
+
+spec fn still_matters(axes: [Axis], lines: [Text], gone: [Int], place: Int) -> Bool {
+  opaque
+  any job: Job {
+    is_job(axes, job) and every other, line in lines {
+      gone.has(other) or line_matches(axes, line, job) == (other == place)
+    }
+  }
+}
+
+// These lines have rules that can all go at once, and after that no other can.
+pub spec fn can_go(axes: [Axis], lines: [Text], gone: [Int]) -> Bool {
+  only_rules_go(lines, gone) and leaves_enough(axes, lines, gone) and every place, line in lines {
+    gone.has(place) or not has_rule(line) or still_matters(axes, lines, gone, place)
+  }
+}
+
+spec fn are_places(gone: [Int], list: RuleList, verdicts: [Verdict]) -> Bool {
+  verdicts.size <= list.places.size
+    and (every place in gone { list.places[..verdicts.size].has(place) })
+    and every at, verdict in verdicts { gone.has(list.places[at]) == (verdict is not :kept) }
+}
+
+// The positions of the needless rules' lines.
 pub fn places(list: RuleList, verdicts: [Verdict]) -> List<Size> {
+  require verdicts.size == list.rules.size
+  claim if is_rising(list.places) { are_places(result, list, verdicts) }
+
   var found = List<Size>()
   for at, verdict in verdicts {
+    invariant if is_rising(list.places) { are_places(found, list, verdicts[..at]) }
+
     if verdict is not :kept { found.push(list.places[at]) }
   }
 
   found
 }
 
-pub fn delete(lines: [Text], needless: [Size]) -> List<Text> {
+// What holds of the rules holds of the lines that they were read from.
+pub proof fn the_places_can_go(
+  matrix: Matrix,
+  lines: [Text],
+  list: RuleList,
+  verdicts: [Verdict],
+  gone: [Size],
+) {
+  require is_read_from(list, matrix.axes, lines)
+  require keeps_enough(matrix, list.rules, verdicts) and keeps_no_more(matrix, list.rules, verdicts)
+  require are_places(gone, list, verdicts)
+  claim can_go(matrix.axes, lines, gone)
+
+  prove only_rules_go(lines, gone)
+  prove every job: Job {
+    if is_job(matrix.axes, job) and lines_remove(matrix.axes, lines, job) {
+      is_excluded(job, list.rules)
+    }
+  }
+
+  prove leaves_enough(matrix.axes, lines, gone)
+  prove every at, place in list.places {
+    if verdicts[at] is :kept { still_matters(matrix.axes, lines, gone, place) }
+  }
+
+  prove every place in list.places {
+    gone.has(place) or still_matters(matrix.axes, lines, gone, place)
+  }
+
+  prove every place, line in lines { has_rule(line) == list.places.has(place) }
+}
+
+pub proof fn none_go_if_all_matter(axes: [Axis], lines: [Text], gone: [Size]) {
+  require can_go(axes, lines, gone)
+  claim gone.is_empty() == every_rule_matters(axes, lines)
+
+  if gone.first() is some(place) { prove not matters(axes, lines, place) }
+}
+
+// `shorter` has the lines at the positions that are left, in order.
+spec fn is_left(shorter: [Text], left: [Int], lines: [Text], gone: [Int]) -> Bool {
+  shorter.size == left.size
+    and is_rising(left)
+    and (every at, place in left {
+      0 <= place < lines.size and not gone.has(place) and shorter[at] == lines[place]
+    })
+    and every place in 0..lines.size { gone.has(place) or left.has(place) }
+}
+
+proof fn what_is_left_matters(
+  axes: [Axis],
+  lines: [Text],
+  gone: [Size],
+  left: [Int],
+  shorter: [Text],
+) {
+  require can_go(axes, lines, gone) and is_left(shorter, left, lines, gone)
+  claim remove_the_same_jobs(axes, lines, shorter)
+  claim every_rule_matters(axes, shorter)
+}
+
+pub proof fn deleting_is_safe(axes: [Axis], lines: [Text], gone: [Size]) {
+  require can_go(axes, lines, gone)
+  claim remove_the_same_jobs(axes, lines, delete(lines, gone))
+  claim every_rule_matters(axes, delete(lines, gone))
+
+  left = range_list(0, lines.size).filter(at => not gone.has(at))
+  prove is_rising(left)
+  what_is_left_matters(axes, lines, gone, left, delete(lines, gone))
+}
+
+pub fn delete(lines: [Text], gone: [Size]) -> List<Text> {
   // Every other line stays as it was, and in its order.
-  claim result == range_list(0, lines.size).filter(at => not needless.has(at)).map(at => lines[at])
+  claim result == range_list(0, lines.size).filter(at => not gone.has(at)).map(at => lines[at])
 
   var shorter = List<Text>()
   for place, line in lines {
-    if not needless.has(place) { shorter.push(line) }
+    if not gone.has(place) { shorter.push(line) }
   }
 
   shorter

@@ -47,6 +47,12 @@ fn explain(fault: Fault) -> Text {
 // The report from "Dead rules" on, and the positions of the lines that it calls needless.
 pub data Findings { lines: List<Text>, needless: List<Size> = [] }
 
+// The lines that it names can all go at once, and there are none exactly when every rule matters.
+spec fn names_the_needless(findings: Findings, matrix: Matrix, lines: [Text]) -> Bool {
+  needless.can_go(matrix.axes, lines, findings.needless)
+    and findings.needless.is_empty() == needless.every_rule_matters(matrix.axes, lines)
+}
+
 // The findings are apart from the jobs, since they're also shown when the editor reopens.
 pub data Report { removed_jobs: List<Text>, findings: Findings }
 
@@ -57,6 +63,9 @@ pub fn review(matrix: Matrix, listing: Listing, list: RuleList) -> Report {
     == ["Removed jobs: {jobs.removed.size}".bytes]
       + jobs.removed.map(job => "  ".bytes + syntax.written_job(matrix.axes, job))
   claim result.findings == findings_on(matrix, listing, list, jobs)
+  claim if rule_list.is_read_from(list, matrix.axes, listing.lines) {
+    names_the_needless(result.findings, matrix, listing.lines)
+  }
 
   selection = exclusions.select_jobs(matrix, list.rules)
   var removed_jobs: List<Text> = ["Removed jobs: {selection.removed.size}"]
@@ -74,6 +83,12 @@ pub fn findings_on(matrix: Matrix, listing: Listing, list: RuleList, jobs: Selec
       + redundant_section(listing, list, judged)
       + ["Remaining jobs: {jobs.remaining.size} of {matrix.jobs.size}".bytes]
   claim result.needless == needless.places(list, judged)
+  claim if rule_list.is_read_from(list, matrix.axes, listing.lines) {
+    names_the_needless(result, matrix, listing.lines)
+  } by {
+    needless.the_places_can_go(matrix, listing.lines, list, judged, result.needless)
+    needless.none_go_if_all_matter(matrix.axes, listing.lines, result.needless)
+  }
 
   verdicts = exclusions.judge(matrix, list.rules, jobs.removed)
   var lines = dead_rules(listing, list, verdicts)

@@ -1,5 +1,5 @@
 // Turns the lines of an exclusion list into rules, or rejects them.
-import ./exclusions { Condition, Rule, is_excluded, meets_all }
+import ./exclusions { Condition, Rule, is_excluded, is_rising, meets_all }
 import ./matrix { Axis, Job, is_job, is_unambiguous }
 import ./syntax { Term, terms_of }
 
@@ -78,18 +78,25 @@ fn rule_for(axes: [Axis], terms: [Term]) -> Rule {
   rule
 }
 
-spec fn is_rising(places: [Int]) -> Bool {
-  every later in 0..places.size {
-    every earlier in 0..later { places[earlier] < places[later] }
-  }
-}
-
 spec fn are_bad_lines(axes: [Axis], lines: [Text], problems: [Problem]) -> Bool {
   (every problem in problems {
     problem.place < lines.size and not is_valid(axes, lines[problem.place])
   })
     and every place, line in lines {
       is_valid(axes, line) or any problem in problems { problem.place == place }
+    }
+}
+
+// Each line with terms has one rule, in order, which matches just the jobs that the line does.
+pub spec fn is_read_from(list: RuleList, axes: [Axis], lines: [Text]) -> Bool {
+  is_rising(list.places)
+    and (every place, line in lines { list.places.has(place) == (terms_of(line).size > 0) })
+    and every at, place in list.places {
+      place < lines.size and every job: Job {
+        if is_job(axes, job) {
+          meets_all(job, list.rules[at]) == line_matches(axes, lines[place], job)
+        }
+      }
     }
 }
 
@@ -116,6 +123,8 @@ pub fn read(axes: [Axis], lines: [Text]) -> RuleList {
       place < lines.size and spells(terms_of(lines[place]), axes, result.rules[at])
     }
   }
+
+  claim if succeeds and is_unambiguous(axes) { is_read_from(result, axes, lines) }
 
   // No job is removed that the maintainer didn't name, and none that they named remains.
   claim if succeeds and is_unambiguous(axes) {

@@ -5,7 +5,7 @@ import io
 import user
 import ./backup { Backup }
 import ./draft
-import ./matrix { Axis, Matrix }
+import ./matrix { Axis, Matrix, is_unambiguous }
 import ./matrix_file { MatrixFile }
 import ./needless
 import ./question { Choice }
@@ -75,6 +75,16 @@ fn edit_and_save(
       or (last io.save_private(_, kept) returned _ and kept == as_output(reviewed))
   }
 
+  // If a deletion was asked for, it has left exactly the same jobs, and every rule matters.
+  claim before review_and_ask(_, reviewed, _) {
+    if last question.ask returned :delete {
+      last needless.delete(longer, _) returned shorter
+        and shorter == reviewed
+        and needless.remove_the_same_jobs(file.axes, longer, shorter)
+        and needless.every_rule_matters(file.axes, shorter)
+    }
+  }
+
   claim before Backup.discard(_) { save returned _ }
 
   // This comes before any editing, so that a matrix too large for memory costs nobody their work.
@@ -83,12 +93,49 @@ fn edit_and_save(
   backup = Backup.new()
   var findings = Findings { lines: [] }, choice = Choice.edit_again
   loop {
+    // The choice is the answer to the last report, which was on these lines.
+    invariant if open_editor called {
+      last review_and_ask(expanded, reviewed, _) returned answer
+        and answer == choice
+        and reviewed == lines
+        and expanded.axes == file.axes
+        and last question.ask returned asked
+        and asked == choice
+    } else {
+      choice is :edit_again and lines == old lines and question.ask never called
+    }
+
+    // Until there's been a deletion, they're as the editor left them.
+    invariant if open_editor called {
+      last user.any_editor returned :saved(edited)
+        and last open_editor(_, shown, _) returned closed
+        and closed == draft.exclusions_in(edited, shown)
+        and (lines == closed
+          or (choice is not :delete
+            and last needless.delete(longer, _) returned shorter
+            and longer == closed
+            and shorter == lines))
+    }
+
+    invariant if choice is :accept {
+      every line in lines { rule_list.is_valid(file.axes, line) }
+    }
+
+    invariant if choice is :delete {
+      needless.can_go(matrix.axes, lines, findings.needless)
+        and last report.review(_, listing, _) returned reviewed
+        and listing.lines == lines
+        and reviewed.findings.needless == findings.needless
+    }
+
     match choice {
       :edit_again => {
         lines = open_editor(matrix.axes, lines, findings.lines)
         if lines != file.exclusions { backup.keep(lines) }
       }
       :delete => {
+        proof needless.deleting_is_safe(matrix.axes, lines, findings.needless)
+
         // Even if this leaves the file's own lines, the copy shouldn't have the deleted rules.
         lines = needless.delete(lines, findings.needless)
         backup.keep(lines)
@@ -127,6 +174,8 @@ spec fn has_printed_report(matrix: Matrix, lines: [Text], list: RuleList) -> Boo
 
 // Leaves in `findings` what the editor should show if it's reopened, and what a deletion takes out.
 fn review_and_ask(matrix: Matrix, lines: [Text], edit findings: Findings) -> Choice {
+  proved require is_unambiguous(matrix.axes)
+
   // Accepting is offered only below the report, and whenever the rules can be read.
   claim before question.ask(choices) {
     if rule_list.read(matrix.axes, lines) returns list {
@@ -138,12 +187,25 @@ fn review_and_ask(matrix: Matrix, lines: [Text], edit findings: Findings) -> Cho
 
   // Deleting is offered exactly when the rules can be read and one of them doesn't matter.
   claim before question.ask(choices) {
-    choices.has(:delete)
-      == ((every line in lines { rule_list.is_valid(matrix.axes, line) })
-        and not needless.every_rule_matters(matrix.axes, lines))
+    if rule_list.read(matrix.axes, lines) returns _ {
+      choices.has(:delete) == not needless.every_rule_matters(matrix.axes, lines)
+    } else {
+      not choices.has(:delete)
+    }
   }
 
   claim if succeeds { last question.ask returned answer and answer == result }
+  claim if succeeds and result is :accept {
+    every line in lines { rule_list.is_valid(matrix.axes, line) }
+  }
+
+  claim if succeeds and result is :delete {
+    needless.can_go(matrix.axes, lines, findings.needless)
+      and not needless.every_rule_matters(matrix.axes, lines)
+      and last report.review(_, listed, _) returned made
+      and listed.lines == lines
+      and made.findings.needless == findings.needless
+  }
 
   listing = Listing { lines, first_line: draft.first_exclusion_line(matrix.axes) }
   list = rule_list.read(matrix.axes, lines) catch rejected {
