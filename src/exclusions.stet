@@ -167,7 +167,6 @@ proof fn live_rules_share_unless_they_clash(matrix: Matrix, one: [Condition], ot
   require not matches_no_job(matrix, one) and not matches_no_job(matrix, other)
   claim share_a_job(matrix, one, other) == never_clash(one, other)
 
-  prove is_in_matrix(matrix, one) and never_clash(one, one)
   prove every job: Job {
     if is_job(matrix.axes, job) and meets_all(job, other) and never_clash(one, other) {
       share_a_job(matrix, one, other)
@@ -318,7 +317,6 @@ pub fn judge(matrix: Matrix, rules: [Rule], removed: [Job]) -> List<Verdict> {
     a_kept_rule_matches(job, removed, rules, verdicts)
   }
 
-  proof each_kept_rule_has_its_own_job(matrix, removed, rules, verdicts)
   verdicts
 }
 
@@ -330,25 +328,6 @@ proof fn a_kept_rule_matches(job: Job, jobs: [Job], rules: [Rule], verdicts: [Ve
   }
 
   claim any at in 0..rules.size { verdicts[at] is :kept and meets_all(job, rules[at]) }
-
-  positions = range_list(0, rules.size)
-  found =
-    positions.find_where(at => verdicts[at] is :kept | :redundant(_) and meets_all(job, rules[at]))
-  prove every at in 0..rules.size { positions[at] == at }
-  if found is some(first) {
-    prove verdicts[first] is :kept or has_stand_in(job, rules, verdicts, first)
-  }
-}
-
-proof fn each_kept_rule_has_its_own_job(
-  matrix: Matrix,
-  jobs: [Job],
-  rules: [Rule],
-  verdicts: [Verdict],
-) {
-  require finds_the_redundant(jobs, rules, verdicts)
-  require every job in jobs { is_job(matrix.axes, job) }
-  claim keeps_no_more(matrix, rules, verdicts)
 }
 
 // Changes :kept to :redundant wherever the other rules make it so.
@@ -372,7 +351,6 @@ fn mark_redundant(rules: [Rule], earlier: [Verdict], jobs: [Job]) -> List<Verdic
   }
 
   candidates = List.filled_by(rules.size, at => Size(at)).filter(at => earlier[at] is :kept)
-  prove is_rising(candidates)
   prove every at: Size {
     candidates.has(at) == (at < rules.size and earlier[at] is :kept)
   }

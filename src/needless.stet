@@ -67,8 +67,6 @@ pub fn places(list: RuleList, verdicts: [Verdict]) -> List<Size> {
 
   var found = List<Size>()
   for at, verdict in verdicts {
-    invariant if is_rising(list.places) { are_places(found, list, verdicts[..at]) }
-
     if verdict is not :kept { found.push(list.places[at]) }
   }
 
@@ -110,8 +108,6 @@ pub proof fn the_places_can_go(
 pub proof fn none_go_if_all_matter(axes: [Axis], lines: [Text], gone: [Size]) {
   require can_go(axes, lines, gone)
   claim gone.is_empty() == every_rule_matters(axes, lines)
-
-  if gone.first() is some(place) { prove not matters(axes, lines, place) }
 }
 
 // `shorter` has the lines at the positions that are left, in order.

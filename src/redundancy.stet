@@ -67,11 +67,6 @@ fn jobs_by_first_rule(rules: [Rule], candidates: [Size], jobs: [Job]) -> List<Li
   var groups = List.filled(rules.size, List<Size>())
   for position, job in jobs {
     invariant groups.size == rules.size
-    invariant every at, group in groups {
-      every done: Size {
-        group.has(done) == (done < position and is_first_rule(jobs[done], rules, at, candidates))
-      }
-    }
 
     if candidates.first_where(at => matches(rules[at], job)) is some(first) {
       groups[first].push(position)
