@@ -39,7 +39,13 @@ pub fn run(path: Path, snapshot: Snapshot, file: MatrixFile) -> Outcome {
   // The editor is given the file's lines, and after that the last edit, which may be a deletion.
   claim before open_editor(_, shown, _) {
     if open_editor called {
-      last review_and_ask(_, reviewed, _) returned :edit_again and reviewed == shown
+      last review_and_ask(_, reviewed, _) returned :edit_again
+        and reviewed == shown
+        and last open_editor returned previous
+        and (previous == shown
+          or last needless.delete(longer, _) returned shorter
+            and longer == previous
+            and shorter == shown)
     } else {
       shown == file.exclusions
     }
