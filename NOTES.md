@@ -9,11 +9,12 @@ None.
 2. A rule is called dead exactly when it matches no job.
 3. A rule is called covered only if another rule, whose conditions are a subset of its own, matches
    every job that it does.
-4. Deleting all the needless rules (dead, covered and redundant) at once leaves exactly the same jobs.
+4. Deleting all the needless rules (dead, covered and redundant) at once leaves exactly the same
+   jobs.
 5. A rule that names an unknown axis or value is never saved.
 6. My file changes only after I accept, and then has the rules that I was shown a report for.
-7. A save never alters the axes, and is refused if somebody else changed the file while I was editing.
-   There's no lock against other programs, so that has the limit which README.md gives.
+7. A save never alters the axes, and is refused if somebody else changed the file while I was
+   editing. There's no lock against other programs, so that has the limit which README.md gives.
 8. Once the report on an edit has begun, no way of ending the run loses that edit.
 9. A file that isn't refused has at least one job before its rules are applied.
 10. A run never changes or removes the copy of an edit that another run kept.
@@ -33,8 +34,8 @@ None.
   The report names every rule that stays and shares a job with it. A "covered by" line may name a
   redundant rule.
 - "Delete the needless rules" is offered only below a report that lists one. It takes out just those
-  rules' lines, and counts as an edit: it's kept in the copy, reported on, and saved like any other,
-  with the line endings given below.
+  rules' lines, and counts as an edit: it's reported on, and saved like any other, with the line
+  endings given below. It's kept in the copy even if it leaves the file's own lines.
 - `--check` opens no editor, reads no answer and writes no file. It treats a bad file or a rejected
   rule as `--jobs` does, and the two can't be given together.
 - Names and values are compared exactly, apart from spaces around them. They can't be empty or have
@@ -49,15 +50,16 @@ None.
 - The editor reopens with the last edit, and with the last findings below it. The program's own
   lines begin with a marker, and every line that does is dropped, even a newly typed one. The marker
   is `#|`, with more bars if any of the exclusions already begins with that.
-- A report's line numbers are those that the editor would reopen with. They differ from the ones that
-  it closed with if the program's own lines were deleted, or a rule was typed above or below them.
-  `--check` gives the file's own.
+- A report's line numbers are those that the editor would reopen with. They differ from the ones
+  that it closed with if the program's own lines were deleted, or a rule was typed above or below
+  them. `--check` gives the file's own.
 - Bytes from the editor that aren't UTF-8 become U+FFFD, even in a comment that's saved.
 - A save follows a symbolic link and keeps the file's mode, but other hard links keep the old rules.
 - Changed exclusions are saved with CR LF if the axes have it, and `[exclude]` is added if it's
   missing. Accepting with no changes saves the same bytes.
 - The menu starts on "Accept and save" whenever that's offered, and shows what Enter will choose.
-  A choice's initial and then Enter picks it. Typing filters the menu, so `c` or `s` accept too.
+  A choice's initial and then Enter picks it. Typing filters the menu, so `c` or `s` accept too,
+  and `d` picks "Edit again" when deleting isn't offered.
 - At the question, Esc, Ctrl-C and the end of the input mean quit. During a report, Ctrl-C ends the
   run at once. With no terminal, the answer is read from a line of standard input: `a`, `e`, `d` or
   `q`, or `accept`, `edit`, `delete` or `quit`. One that isn't offered is asked again.

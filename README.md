@@ -1,15 +1,18 @@
 # Exclusion Rule Editor
 
 Opens a test matrix's exclusion rules in your editor, below a list of its axes. When the editor
-closes, it reports the jobs that the rules remove, the dead rules, which match no job, and the rules
-that a broader one already covers. You then accept, edit again or quit. Only accepting saves.
+closes, it reports the jobs that the rules remove, and the *needless* rules: dead ones, which match
+no job, those that a broader rule already covers, and those that other rules make redundant. You
+then accept, edit again, delete the needless rules or quit. Only accepting saves.
 
     stet build -o tmp/exclusions
     tmp/exclusions example.matrix           # edit in $VISUAL, or else $EDITOR
     tmp/exclusions example.matrix --jobs    # print the jobs that remain, and edit nothing
+    tmp/exclusions example.matrix --check   # fail if any rule is needless, and edit nothing
 
-It exits with 0 if it saved or printed the jobs, with 1 if you quit or `--jobs` met a rejected rule,
-and with 2 for any other trouble.
+It exits with 0 if it saved, printed the jobs or passed the check. It exits with 1 if you quit, if
+`--check` found a needless rule, or if either option met a rejected rule, and with 2 for any other
+trouble, such as giving both options.
 
 Until an edit is saved, a copy of it is kept in `exclusions-….txt`, in $TMPDIR or else /tmp. If you
 quit, press Ctrl-C or lose the terminal, it's still there. No other run changes or removes it.
@@ -38,6 +41,7 @@ comment. The report on that file, with the editor's line numbers, is:
     Covered rules: 1
       line 10: os=windows, arch=arm64, node=20
         covered by line 9: os=windows, arch=arm64
+    Redundant rules: 0
     Remaining jobs: 10 of 12
 
 Every axis needs a value, or the file is refused. `color: #fff, #000` has none, since all that
@@ -45,8 +49,46 @@ follows its colon is a comment. If a value begins with `#`, put no space before 
 
     color:#fff,#000
 
-The whole matrix is expanded in memory. A million jobs and 200 rules take about a second and 200 MB.
-The time grows with the jobs times the rules, so with 10,000 rules that's about a minute.
+The whole matrix is expanded in memory. With a million jobs and 200 rules, a report or a check takes
+a second or two, even if the rules overlap heavily. That needs about 250 MB with six axes, and 800
+MB with twenty. The time grows with the jobs times the rules, so 10,000 rules take about half a
+minute.
+
+## Redundant rules
+With the dead and covered rules set aside, the rest are tried from the last line up. A rule is
+redundant if each of its jobs is also matched by another rule that hasn't been set aside, and then
+it's set aside too. Here the two rules above the last remove all of its jobs between them:
+
+    os: linux, macos
+    node: 20, 22
+    arch: x64, arm64
+    [exclude]
+    os=macos, arch=x64
+    node=20, arch=arm64  # no build
+    os=macos, node=20  # old
+
+The report lists it with the lines of all the rules that stay and share a job with it, as below.
+Needless rules are only advice, and can be accepted.
+
+## Checking in CI
+`--check` prints the report from `Dead rules` on, with the file's own line numbers. It opens no
+editor, reads no answer and writes no file. On the file above, it prints this and exits with 1:
+
+    Dead rules: 0
+    Covered rules: 0
+    Redundant rules: 1
+      line 7: os=macos, node=20
+        also removed by lines 5, 6
+    Remaining jobs: 4 of 8
+
+## Deleting the needless rules
+When a report lists a needless rule, the question has one more choice. With no terminal, it's:
+
+    What next? [a] Accept and save  [e] Edit again  [d] Delete the needless rules  [q] Quit without saving
+
+`d` deletes just those rules' lines, with any comment on them, and a new report follows. That counts
+as an edit, so nothing is saved until you accept. On the file above, `d` and then `a` take out the
+last line, and the same four jobs are removed.
 
 ## What's proved
 These hold for any file and any edit. None of them says that a run finishes, or has enough memory.
@@ -64,11 +106,24 @@ Jobs and verdicts:
 - A rule is judged dead exactly when it matches no job.
 - A rule is judged covered only by another whose conditions are a subset of its own, and which
   matches every job that it does. That other rule is neither dead nor covered.
-- Deleting all the dead and covered rules at once brings no job back.
+- Any other rule is judged redundant exactly when each of its jobs is matched by an earlier rule
+  that's neither dead nor covered, or by a later one that stays. It names just the rules that stay
+  and share a job with it, in rising order.
+
+Deleting and checking:
+- Deleting is offered exactly when no rule is rejected and some rule doesn't matter, which means
+  that deleting it alone would bring no job back.
+- A deletion happens only when it's chosen. It takes out just the lines of the rules that the last
+  report judged needless, and keeps the others in order.
+- It leaves exactly the same jobs, and after it every rule matters.
+- If the file isn't refused and the output can be written, the check gives 0 exactly when no rule is
+  rejected and every rule matters. Once the file has been read, it touches no file, runs no program
+  and reads no input.
 
 Printing:
-- The report has those removed jobs, dead rules and covered rules, with their counts and each
-  "covered by" line, and nothing else. Each rule is quoted from the line that it was read from.
+- The report has those removed jobs, and those dead, covered and redundant rules, with their counts
+  and each "covered by" and "also removed by" line, and nothing else. Each rule is quoted from the
+  line that it was read from.
 - If `--jobs` succeeds, it has printed each remaining job once, and nothing else.
 
 Saving:
@@ -76,15 +131,15 @@ Saving:
   no failure to write it.
 - A save happens only if your last answer was to accept, by the menu or by typing `a` or `accept`.
 - It has the lines that were reported on, which are all that the editor was closed with, apart from
-  those with the program's marker. The marker is `#|`, or something longer that begins with it, and
-  is never on a line that you were given to edit.
+  those with the program's marker and those that a deletion took out. The marker is `#|`, or
+  something longer that begins with it, and is never on a line that you were given to edit.
 - Above them are the file's own bytes as far as `[exclude]`, which is added if it's missing. If the
-  editor gave back the same lines, the save has the file's own bytes throughout.
+  lines are the same as the file's, the save has the file's own bytes throughout.
 - Each axis and value in the saved rules is known. That's checked after every edit, and the proof is
   that no save gets around the check.
-- The save goes to the file that was read, by a call that first compares the file with the bytes that
-  were read. Apart from that save, the editor's draft and the copy of your edit, the program writes
-  no file.
+- The save goes to the file that was read, by a call that first compares the file with the bytes
+  that were read. Apart from that save, the editor's draft and the copy of your edit, the program
+  writes no file.
 - Changed rules are written to that copy before they're reported on, and it's removed only after
   they've been saved. Keeping or removing a copy touches no file but the one with that copy's name.
 
@@ -96,6 +151,9 @@ and other tests cover what the proofs leave out:
   editor's.
 - That `--jobs` chooses the list of jobs, and that standard output has nothing but it or the reports
   and rejections.
+- That `--check` chooses the check, prints its findings with the file's own line numbers, fails on a
+  refused file, and can't be given with `--jobs`.
+- The time that a million jobs take.
 - The wording of rejections and errors, the exit codes, and printing the edits that weren't saved.
 - That the copy of an edit is in the temporary folder, and outlives a run that's stopped.
 - That each run's copy has a name of its own, so that other runs leave it alone, whether they come
