@@ -1,38 +1,50 @@
 # Notes
 
 ## Open questions about the spec
-None.
+- Should `# keep` hide a dead rule? The ticket on marks gives a marked rule no entry in a report. But
+  SPEC.md and rule 2 say that a rule is reported dead exactly when it matches no job, and the ticket
+  doesn't name that rule. So a marked rule that's dead is still listed and counted under
+  `Dead rules`. It isn't needless: it's never deleted, and never makes `--check` fail or deleting be
+  offered. To hide it too, rule 2 and SPEC.md would have to say "an unmarked rule".
 
 ## Rules that must always hold
 1. The jobs that remain are exactly the full product, minus the jobs that at least one rule matches.
    Every other job is listed as removed, once.
-2. A rule is called dead exactly when it matches no job.
+2. A rule is called dead exactly when it matches no job, even if it's marked.
 3. A rule is called covered only if another rule, whose conditions are a subset of its own, matches
    every job that it does.
-4. Deleting all the needless rules (dead, covered and redundant) at once leaves exactly the same
-   jobs.
-5. A rule that names an unknown axis or value is never saved.
+4. Deleting all the needless rules (the unmarked ones that are dead, covered or redundant) at once
+   never takes out a marked rule, and leaves exactly the same jobs.
+5. A rule that names an unknown axis or value is never saved, even if it's marked.
 6. My file changes only after I accept, and then has the rules that I was shown a report for.
 7. A save never alters the axes, and is refused if somebody else changed the file while I was
    editing. There's no lock against other programs, so that has the limit which README.md gives.
 8. Once the report on an edit has begun, no way of ending the run loses that edit.
 9. A file that isn't refused has at least one job before its rules are applied.
 10. A run never changes or removes the copy of an edit that another run kept.
-11. Once the needless rules are deleted, every rule matters: deleting any one more would bring a job
-    back.
-12. `--check` exits with 0 exactly when nothing is refused or rejected, and every rule matters.
+11. Once the needless rules are deleted, every unmarked rule matters: deleting any one of them would
+    bring a job back.
+12. `--check` exits with 0 exactly when nothing is refused or rejected, and every unmarked rule
+    matters.
 
 ## Other rules
 - The matrix is always in README.md's text format. No CI system's own file is read, and a CI script
   gets its jobs from `--jobs`.
 - A rule that's left over from a value that was removed from its axis is rejected, and not called
   dead: it has to be fixed or deleted. So a rule is dead only if it asks for two values of one axis.
-- Of rules with the same conditions, only the later ones are called covered. A dead rule is never
-  also called covered. Needless rules are only advice, and can be accepted.
-- With the dead and covered rules set aside, the rest are tried from the last line up. One is
-  redundant, and is set aside too, if each of its jobs is matched by another that isn't set aside.
-  The report names every rule that stays and shares a job with it. A "covered by" line may name a
-  redundant rule.
+- A rule is marked if the comment on its own line, less the spaces around its text, is `keep` or
+  begins with `keep:`. In `os=macos#keep` no comment begins, so that's a value and not a mark.
+- A marked rule is never needless, and is never called covered or redundant. It stays wherever it is
+  in the list, and can be named in a "covered by" or "also removed by" line. A mark doesn't stop a
+  rule from being rejected.
+- Of rules with the same conditions, all the unmarked ones are called covered if one is marked, and
+  otherwise only the later ones. A dead rule is never also called covered. Needless rules are only
+  advice, and can be accepted.
+- With the dead and covered rules set aside, the other unmarked ones are tried from the last line
+  up. One is redundant, and is set aside too, if each of its jobs is matched by another that isn't
+  set aside. The report names every rule that stays and shares a job with it.
+- A "covered by" line names a rule that no other is broader than, whether it's marked or not. It may
+  name a redundant rule.
 - "Delete the needless rules" is offered only below a report that lists one. It takes out just those
   rules' lines, and counts as an edit: it's reported on, and saved like any other, with the line
   endings given below. It's kept in the copy even if it leaves the file's own lines.
