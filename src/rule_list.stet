@@ -1,10 +1,12 @@
 // Turns the lines of an exclusion list into rules, or rejects them.
 import ./exclusions { Condition, Rule, is_excluded, is_rising, meets_all }
 import ./matrix { Axis, Job, is_job, is_unambiguous }
-import ./syntax { Term, terms_of }
+import ./syntax { Term, has_mark, terms_of }
 
-// For each rule, `places` has the position of its line. Blank lines and comments have no rule.
-pub data RuleList { rules: List<Rule>, places: List<Size> } where rules.size == places.size
+// For each rule, `places` has the position of its line, and `marks` says whether it's marked to
+// keep. Blank lines and comments have no rule.
+pub data RuleList { rules: List<Rule>, places: List<Size>, marks: List<Bool> }
+  where rules.size == places.size and rules.size == marks.size
 
 // An unknown value holds the axis that lacks it.
 pub type Fault = malformed | unknown_axis(Text) | unknown_value(Axis, Text)
@@ -87,12 +89,13 @@ spec fn are_bad_lines(axes: [Axis], lines: [Text], problems: [Problem]) -> Bool 
     }
 }
 
-// Each line with terms has one rule, in order, which matches just the jobs that the line does.
+// Each line with terms has one rule, in order, which matches just the jobs that the line does, and
+// is marked if the line is.
 pub spec fn is_read_from(list: RuleList, axes: [Axis], lines: [Text]) -> Bool {
   is_rising(list.places)
     and (every place, line in lines { list.places.has(place) == (terms_of(line).size > 0) })
     and every at, place in list.places {
-      place < lines.size and every job: Job {
+      place < lines.size and list.marks[at] == has_mark(lines[place]) and every job: Job {
         if is_job(axes, job) {
           meets_all(job, list.rules[at]) == line_matches(axes, lines[place], job)
         }
@@ -160,5 +163,5 @@ pub fn read(axes: [Axis], lines: [Text]) -> RuleList {
   }
 
   if not problems.is_empty() { fail Rejected { problems } }
-  RuleList { rules, places }
+  RuleList { rules, places, marks: places.map(place => has_mark(lines[place])) }
 }

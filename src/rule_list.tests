@@ -8,6 +8,11 @@ test "each rule remembers its line" {
   expect list.rules[1] == [Condition { axis: 0, value: 0 }]
 }
 
+test "a rule is marked only by the comment on its own line" {
+  list = read([os, node], ["# keep", "os=macos", "node=20  # keep", "  # keep", "node=22  # old"])
+  expect list.marks == [false, true, false]
+}
+
 fn problems_in(lines: [Text]) -> List<Problem> {
   _ = read([os, node], lines) catch rejected { return rejected.problems }
   []
@@ -19,6 +24,11 @@ test "every bad line is rejected, with its reason" {
     Problem { place: 2, fault: :unknown_value(node, "18") },
     Problem { place: 3, fault: :malformed },
   ]
+}
+
+test "a mark doesn't excuse an unknown value" {
+  expect problems_in(["node=18  # keep"])
+    == [Problem { place: 0, fault: :unknown_value(node, "18") }]
 }
 
 test "a value has to be spelled as its own axis has it" {

@@ -6,6 +6,15 @@ spec fn begins_comment(line: [u8], at: Int) -> Bool {
   0 <= at < line.size and line[at] == '#' and (at == 0 or line[at - 1].is_space())
 }
 
+// It's the line's size if there's no comment.
+fn comment_start(line: Str) -> Size {
+  for at, byte in line.bytes {
+    if byte == '#' and (at == 0 or line[at - 1].is_space()) { return at }
+  }
+
+  line.size
+}
+
 pub fn without_comment(line: Str) -> Str {
   claim any end in 0..=line.size {
     result == line.bytes[..end].trim()
@@ -13,14 +22,25 @@ pub fn without_comment(line: Str) -> Str {
       and every at in 0..end { not begins_comment(line, at) }
   }
 
-  for at, byte in line.bytes {
-    if byte == '#' and (at == 0 or line[at - 1].is_space()) { return line[..at].trim() }
-  }
-
-  line.trim()
+  line[..comment_start(line)].trim()
 }
 
 fn has_comment(line: Str) -> Bool { without_comment(line) != line.trim() }
+
+// Whether the line's comment is `keep` or begins with `keep:`, which marks any rule on that line.
+pub fn has_mark(line: Str) -> Bool {
+  claim result == any start in 0..line.size {
+    begins_comment(line, start)
+      and (every at in 0..start { not begins_comment(line, at) })
+      and (line.bytes[start + 1..].trim() == "keep"
+        or line.bytes[start + 1..].trim().starts_with("keep:"))
+  }
+
+  start = comment_start(line)
+  if start == line.size { return false }
+  comment = line[start + 1..].trim()
+  comment == "keep" or comment.starts_with("keep:")
+}
 
 pub type AxisError =
   | malformed

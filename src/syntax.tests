@@ -4,6 +4,17 @@ test "a comment starts a line or follows a space" {
   expect without_comment("language=c# # slow") == "language=c#"
 }
 
+test "a comment that's keep, or begins with keep:, is a mark" {
+  comment = each("# keep", "#keep", "#\t keep \r", "# keep:", "#keep:slow", "# keep: see #12")
+  expect has_mark("{each("os=macos  ", "os=macos\t", "language=c# ")}{comment}")
+}
+
+test "no other comment is, and nor is a value" {
+  comment = each("#", "# Keep", "# keeper", "# keep this", "# keep :", "## keep", "# old # keep")
+  expect not has_mark("os=macos  {comment}")
+  expect not has_mark(each("", "keep", "os=macos#keep", "color=#keep", "color=#keep: # old"))
+}
+
 test "an axis has a name, and values between commas" {
   expect parse_axis(" os : linux,macos ,  Windows 11  # desktop")
     == Axis { name: "os", values: ["linux", "macos", "Windows 11"] }
