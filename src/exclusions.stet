@@ -68,7 +68,7 @@ pub fn select_jobs(matrix: Matrix, rules: [Rule]) -> Selection {
 }
 
 // A covered rule holds the position of the rule that covers it, and a redundant one those of the
-// kept rules that share a job with it. All but the kept rules are needless.
+// kept rules that share a job with it. All but the kept rules are needless, unless they're marked.
 pub type Verdict = kept | dead | covered(Size) | redundant(List<Size>)
 
 pub spec fn is_rising(places: [Int]) -> Bool {
@@ -81,13 +81,16 @@ pub spec fn is_subset(fewer: [Condition], more: [Condition]) -> Bool {
   every condition in fewer { more.has(condition) }
 }
 
-// Of two rules with the same conditions, only the earlier covers the later. If each were reported,
-// a maintainer could delete both.
-pub spec fn covers(rules: [Rule], broad: Int, narrow: Int) -> Bool {
-  0 <= broad < rules.size
+// Of two rules with the same conditions, only one covers the other: the marked one, or else the
+// earlier. If each were reported, a maintainer could delete both.
+pub spec fn covers(rules: [Rule], marks: [Bool], broad: Int, narrow: Int) -> Bool {
+  marks.size == rules.size
+    and 0 <= broad < rules.size
     and 0 <= narrow < rules.size
     and is_subset(rules[broad], rules[narrow])
-    and (broad < narrow or not is_subset(rules[narrow], rules[broad]))
+    and (not is_subset(rules[narrow], rules[broad])
+      or (marks[broad] and not marks[narrow])
+      or (marks[broad] == marks[narrow] and broad < narrow))
 }
 
 fn has_all(more: [Condition], fewer: [Condition]) -> Bool {
@@ -98,21 +101,23 @@ fn has_all(more: [Condition], fewer: [Condition]) -> Bool {
 
 // Finds a rule that covers this one and that nothing covers in turn, so that the report never
 // points to a rule that it also calls covered.
-fn broadest_cover(rules: [Rule], narrow: Size) -> Size? {
-  require narrow < rules.size
-  claim if result is some(broad) { covers(rules, broad, narrow) }
-  claim every other in 0..rules.size { not covers(rules, other, result else narrow) }
+fn broadest_cover(rules: [Rule], marks: [Bool], narrow: Size) -> Size? {
+  require narrow < rules.size and marks.size == rules.size
+  claim if result is some(broad) { covers(rules, marks, broad, narrow) }
+  claim every other in 0..rules.size { not covers(rules, marks, other, result else narrow) }
 
   var best = narrow
   for at, rule in rules {
     // The best so far is the rule itself, until one is found that covers it.
-    invariant best == narrow or covers(rules, best, narrow)
+    invariant best == narrow or covers(rules, marks, best, narrow)
 
     // Covering is transitive, so a rule that was passed over can't cover a later best, and one pass
     // is enough.
-    invariant every other in 0..at { not covers(rules, other, best) }
+    invariant every other in 0..at { not covers(rules, marks, other, best) }
 
-    if has_all(rules[best], rule) and (at < best or not has_all(rule, rules[best])) { best = at }
+    if not has_all(rules[best], rule) { continue }
+    wins_a_tie = if marks[at] == marks[best] { at < best } else { marks[at] }
+    if wins_a_tie or not has_all(rule, rules[best]) { best = at }
   }
 
   if best == narrow { none } else { best }
@@ -214,13 +219,20 @@ spec fn has_stand_in(job: [Int], rules: [Rule], verdicts: [Verdict], at: Int) ->
   }
 }
 
-// Of the rules that aren't dead or covered, just those with a stand-in for each job are redundant.
-spec fn finds_the_redundant(jobs: [Job], rules: [Rule], verdicts: [Verdict]) -> Bool {
-  verdicts.size == rules.size and every at, verdict in verdicts {
+// Of the rules that aren't dead or covered, just the unmarked ones with a stand-in for each job are
+// redundant.
+spec fn finds_the_redundant(
+  jobs: [Job],
+  rules: [Rule],
+  marks: [Bool],
+  verdicts: [Verdict],
+) -> Bool {
+  verdicts.size == rules.size and marks.size == rules.size and every at, verdict in verdicts {
     if verdict is :kept | :redundant(_) {
-      (verdict is :redundant(_)) == every job in jobs {
-        if meets_all(job, rules[at]) { has_stand_in(job, rules, verdicts, at) }
-      }
+      (verdict is :redundant(_))
+        == (not marks[at] and every job in jobs {
+          if meets_all(job, rules[at]) { has_stand_in(job, rules, verdicts, at) }
+        })
     }
   }
 }
@@ -234,13 +246,19 @@ pub spec fn keeps_enough(matrix: Matrix, rules: [Rule], verdicts: [Verdict]) -> 
   }
 }
 
-// Deleting any one more would, since each kept rule has a job that no other kept rule matches.
-pub spec fn keeps_no_more(matrix: Matrix, rules: [Rule], verdicts: [Verdict]) -> Bool {
-  verdicts.size == rules.size and every at, verdict in verdicts {
-    if verdict is :kept {
+// Deleting one more unmarked rule would, since each that's kept has a job that no other kept or
+// marked rule matches.
+pub spec fn keeps_no_more(
+  matrix: Matrix,
+  rules: [Rule],
+  marks: [Bool],
+  verdicts: [Verdict],
+) -> Bool {
+  verdicts.size == rules.size and marks.size == rules.size and every at, verdict in verdicts {
+    if verdict is :kept and not marks[at] {
       any job: Job {
         is_job(matrix.axes, job) and every other, rule in rules {
-          if verdicts[other] is :kept { meets_all(job, rule) == (other == at) }
+          if verdicts[other] is :kept or marks[other] { meets_all(job, rule) == (other == at) }
         }
       }
     }
@@ -254,11 +272,15 @@ pub spec fn are_removed(matrix: Matrix, rules: [Rule], jobs: [Job]) -> Bool {
 }
 
 // Gives a verdict on each rule, in order. A dead rule isn't also called covered, and neither is
-// called redundant.
-pub fn judge(matrix: Matrix, rules: [Rule], removed: [Job]) -> List<Verdict> {
+// called redundant. `marks` says which rules are marked to keep.
+pub fn judge(matrix: Matrix, rules: [Rule], marks: [Bool], removed: [Job]) -> List<Verdict> {
+  require marks.size == rules.size
   proved require are_removed(matrix, rules, removed)
   claim result.size == rules.size
   claim every at, verdict in result { (verdict is :dead) == matches_no_job(matrix, rules[at]) }
+
+  // A marked rule is never called covered or redundant.
+  claim every at, verdict in result { not marks[at] or verdict is :kept | :dead }
 
   // A covered rule names another, which is neither dead nor covered, asks for no more, and matches
   // all of its jobs.
@@ -274,14 +296,14 @@ pub fn judge(matrix: Matrix, rules: [Rule], removed: [Job]) -> List<Verdict> {
     }
   }
 
-  // No rule that could be called covered is missed.
+  // No unmarked rule that could be called covered is missed.
   claim every at, verdict in result {
     if verdict is :kept | :redundant(_) {
-      every other in 0..rules.size { not covers(rules, other, at) }
+      marks[at] or every other in 0..rules.size { not covers(rules, marks, other, at) }
     }
   }
 
-  claim finds_the_redundant(removed, rules, result)
+  claim finds_the_redundant(removed, rules, marks, result)
 
   // A redundant rule names each kept rule that shares a job with it, in order, and no other.
   claim every at, verdict in result {
@@ -296,9 +318,9 @@ pub fn judge(matrix: Matrix, rules: [Rule], removed: [Job]) -> List<Verdict> {
   }
 
   claim keeps_enough(matrix, rules, result)
-  claim keeps_no_more(matrix, rules, result)
+  claim keeps_no_more(matrix, rules, marks, result)
 
-  verdicts = mark_redundant(rules, dead_and_covered(matrix, rules), removed)
+  verdicts = with_redundant(rules, marks, dead_and_covered(matrix, rules, marks), removed)
   prove every at, one in rules {
     every other, another in rules {
       if verdicts[at] is not :dead and verdicts[other] is not :dead {
@@ -314,15 +336,21 @@ pub fn judge(matrix: Matrix, rules: [Rule], removed: [Job]) -> List<Verdict> {
       any at in 0..rules.size { verdicts[at] is :kept and meets_all(job, rules[at]) }
     }
   } by {
-    a_kept_rule_matches(job, removed, rules, verdicts)
+    a_kept_rule_matches(job, removed, rules, marks, verdicts)
   }
 
   verdicts
 }
 
 // The first rule to match the job is either kept, or has a stand-in that is.
-proof fn a_kept_rule_matches(job: Job, jobs: [Job], rules: [Rule], verdicts: [Verdict]) {
-  require finds_the_redundant(jobs, rules, verdicts) and jobs.has(job)
+proof fn a_kept_rule_matches(
+  job: Job,
+  jobs: [Job],
+  rules: [Rule],
+  marks: [Bool],
+  verdicts: [Verdict],
+) {
+  require finds_the_redundant(jobs, rules, marks, verdicts) and jobs.has(job)
   require any at, rule in rules {
     verdicts[at] is :kept | :redundant(_) and meets_all(job, rule)
   }
@@ -331,10 +359,10 @@ proof fn a_kept_rule_matches(job: Job, jobs: [Job], rules: [Rule], verdicts: [Ve
 }
 
 // Changes :kept to :redundant wherever the other rules make it so.
-fn mark_redundant(rules: [Rule], earlier: [Verdict], jobs: [Job]) -> List<Verdict> {
-  require earlier.size == rules.size
+fn with_redundant(rules: [Rule], marks: [Bool], earlier: [Verdict], jobs: [Job]) -> List<Verdict> {
+  require earlier.size == rules.size and marks.size == rules.size
   proved require every verdict in earlier { verdict is not :redundant(_) }
-  claim finds_the_redundant(jobs, rules, result)
+  claim finds_the_redundant(jobs, rules, marks, result)
   claim every at, verdict in earlier {
     if verdict is :kept { result[at] is :kept | :redundant(_) } else { result[at] == verdict }
   }
@@ -356,7 +384,7 @@ fn mark_redundant(rules: [Rule], earlier: [Verdict], jobs: [Job]) -> List<Verdic
   }
 
   ordered = in_axis_order(rules)
-  staying = redundancy.staying_rules(ordered, candidates, jobs)
+  staying = redundancy.staying_rules(ordered, marks, candidates, jobs)
   verdicts = List.filled_by(rules.size, at => {
     if earlier[at] is not :kept or staying.has(at) { return earlier[at] }
     Verdict.redundant(agreeing(rules, staying, rules[at]))
@@ -386,23 +414,26 @@ fn agreeing(rules: [Rule], among: [Size], rule: [Condition]) -> List<Size> {
 }
 
 // Calls a rule kept if it's neither.
-fn dead_and_covered(matrix: Matrix, rules: [Rule]) -> List<Verdict> {
+fn dead_and_covered(matrix: Matrix, rules: [Rule], marks: [Bool]) -> List<Verdict> {
+  require marks.size == rules.size
   claim keeps_enough(matrix, rules, result)
   claim every at, verdict in result {
     (verdict is :dead) == matches_no_job(matrix, rules[at]) and match verdict {
-      :kept => every other in 0..rules.size { not covers(rules, other, at) }
+      :kept => marks[at] or every other in 0..rules.size { not covers(rules, marks, other, at) }
       :dead => true
-      :covered(broad) => covers(rules, broad, at) and result[broad] is :kept
+      :covered(broad) =>
+        not marks[at] and covers(rules, marks, broad, at) and result[broad] is :kept
       :redundant(_) => false
     }
   }
 
-  List.filled_by(rules.size, at => verdict_on(matrix, rules, at))
+  List.filled_by(rules.size, at => verdict_on(matrix, rules, marks, at))
 }
 
-fn verdict_on(matrix: Matrix, rules: [Rule], at: Size) -> Verdict {
-  require at < rules.size
+fn verdict_on(matrix: Matrix, rules: [Rule], marks: [Bool], at: Size) -> Verdict {
+  require at < rules.size and marks.size == rules.size
 
   if is_dead(matrix, rules[at]) { return :dead }
-  if broadest_cover(rules, at) is some(broad) { :covered(broad) } else { :kept }
+  if marks[at] { return :kept }
+  if broadest_cover(rules, marks, at) is some(broad) { :covered(broad) } else { :kept }
 }

@@ -12,8 +12,13 @@ fn two_by_two() -> Matrix {
   ])
 }
 
-fn verdicts(matrix: Matrix, rules: [Rule]) -> List<Verdict> {
-  judge(matrix, rules, select_jobs(matrix, rules).removed)
+fn verdicts(matrix: Matrix, rules: [Rule], marked: [Int] = []) -> List<Verdict> {
+  judge(
+    matrix,
+    rules,
+    List.filled_by(rules.size, at => marked.has(at)),
+    select_jobs(matrix, rules).removed,
+  )
 }
 
 test "with no rules, every job remains" {
@@ -78,4 +83,24 @@ test "a covered rule makes no other redundant, but may name one that is" {
     == [:covered(2), :covered(2), :kept]
   expect verdicts(two_by_two(), [[linux, x64], [linux], [x64], [arm64]])
     == [:covered(1), :redundant([2, 3]), :kept, :kept]
+}
+
+test "a marked rule is neither covered nor redundant" {
+  expect verdicts(two_by_two(), [[linux], [linux, x64]], marked: [1]) == [:kept, :kept]
+  expect verdicts(two_by_two(), [[x64], [arm64], [linux]], marked: [2]) == [:kept, :kept, :kept]
+}
+
+test "of rules with the same conditions, the first marked one covers all the unmarked ones" {
+  expect verdicts(two_by_two(), [[linux], [linux], [linux], [linux]], marked: [1, 2])
+    == [:covered(1), :kept, :kept, :covered(1)]
+}
+
+test "marked rules can make the rule that's broader than them redundant" {
+  expect verdicts(two_by_two(), [[linux, x64], [linux], [linux, arm64]], marked: [0, 2])
+    == [:kept, :redundant([0, 2]), :kept]
+}
+
+test "a marked rule that matches no job is dead, and shares a job with none" {
+  expect verdicts(two_by_two(), [[x64], [arm64], [linux], [x64, arm64]], marked: [3])
+    == [:kept, :kept, :redundant([0, 1]), :dead]
 }

@@ -130,7 +130,7 @@ fn check(file: MatrixFile) -> u8 {
   claim if succeeds {
     (result == 0)
       == ((every line in file.exclusions { rule_list.is_valid(file.axes, line) })
-        and needless.every_rule_matters(file.axes, file.exclusions))
+        and needless.unmarked_rules_matter(file.axes, file.exclusions))
   }
 
   list = rules_of(file) else return 1

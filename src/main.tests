@@ -726,10 +726,10 @@ test "--check and --jobs can't be given together" with scenarios {
 fn expect_model_check(shape: [Int], lines: [WrittenLine]) {
   ran = checked("{model.axis_lines(shape).join("\n")}\n[exclude]\n{as_text(lines)}")
   model.expect_findings(ran.stdout.lines(), shape, lines, shape.size + 2)
-  expect ran.exit_code == if model.every_rule_matters(shape, lines) { 0 } else { 1 }
+  expect ran.exit_code == if model.unmarked_rules_matter(shape, lines) { 0 } else { 1 }
 }
 
-test "--check passes exactly when every rule matters" (shape: Shape, lines: List<Line>)
+test "--check passes exactly when every unmarked rule matters" (shape: Shape, lines: List<Line>)
     with scenarios {
   with_tool(() => expect_model_check(shape, model.write_out(shape, lines)))
 }
@@ -829,16 +829,20 @@ fn expect_model_deletion(shape: [Int], lines: [WrittenLine]) {
 
   left = model.without_needless(shape, lines)
   expect_reports(ran.stdout, shape, if left == lines { [lines, left] } else { [lines, left, left] })
-  expect shown(2).contains("here.\n{as_text(left)}#| Dead rules: 0\n")
+  still_dead = model.dead_count(shape, lines.filter(line => line.is_marked))
+  expect shown(2).contains("here.\n{as_text(left)}#| Dead rules: {still_dead}\n")
   expect ran.exit_code == 0 and read_file("matrix") == head + as_text(left)
 
   expect model.remaining_jobs(shape, left) == model.remaining_jobs(shape, lines)
-  expect model.every_rule_matters(shape, left)
+  expect model.unmarked_rules_matter(shape, left)
+  expect left.filter(line => line.is_marked) == lines.filter(line => line.is_marked)
   expect run_command("matrix --check").exit_code == 0
 }
 
-test "a deletion leaves the same jobs, and only rules that matter" (shape: Shape, lines: List<Line>)
-    with scenarios {
+test "a deletion leaves the same jobs, and only rules that are marked or matter" (
+  shape: Shape,
+  lines: List<Line>,
+) with scenarios {
   with_tool(() => expect_model_deletion(shape, model.write_out(shape, lines)))
 }
 

@@ -14,10 +14,29 @@ pub data Pick { axis: u8, value: u8 }
 type Picks = List<Pick> where 1 <= it.size <= 6
 
 // Random rules seldom cover each other, so `narrower` adds a condition to the rule before it.
-pub type Line = rule(Picks) | narrower(Pick) | explained(Pick) | comment | blank
+// `again` repeats that rule, in reverse order.
+pub type Line =
+  | rule(Picks)
+  | narrower(Pick)
+  | explained(Pick)
+  | commented(Picks, Comment)
+  | again(Comment)
+  | comment
+  | lone_mark
+  | blank
+
+// What may follow a rule on its line.
+pub table Comment | text: Str           | is_mark: Bool {
+  keep            | "  # keep"          | true
+  tight           | "\t#keep "          | true
+  reason          | " # keep: os=1 # x" | true
+  nothing         | ""                  | false
+  capital         | " # Keep"           | false
+  longer          | " # keep this"      | false
+}
 
 // Each condition is a word such as "os=1". A comment or a blank line has none.
-pub data WrittenLine { text: Text, words: List<Text> }
+pub data WrittenLine { text: Text, words: List<Text>, is_marked: Bool = false }
 
 // Each axis's name and values.
 pub fn axes(shape: [Int]) -> List<(Text, List<Text>)> {
@@ -37,20 +56,24 @@ pub fn write_out(shape: [Int], lines: [Line]) -> List<WrittenLine> {
   var written = List<WrittenLine>(), previous = List<Text>()
   for line in lines {
     words: List<Text> = match line {
-      :rule(picks) => picks.map(pick => word_for(shape, pick))
+      :rule(picks) | :commented(picks, _) => picks.map(pick => word_for(shape, pick))
       :narrower(pick) => previous + [word_for(shape, pick)]
       :explained(pick) => [word_for(shape, pick)]
-      :comment | :blank => []
+      :again(_) => previous.reversed()
+      :comment | :lone_mark | :blank => []
     }
 
     text = match line {
       :rule(_) | :narrower(_) | :blank => words.join(", ")
       :explained(_) => "  {words.join(", ")}  # not os=10"
+      :commented(_, comment) | :again(comment) => words.join(", ") + comment.text
       :comment => "# os=1"
+      :lone_mark => "# keep"
     }
 
     if not words.is_empty() { previous = words }
-    written.push(WrittenLine { text, words })
+    is_marked = line is :commented(_, comment) | :again(comment) and comment.is_mark
+    written.push(WrittenLine { text, words, is_marked })
   }
 
   written
@@ -62,6 +85,12 @@ pub const binary_shape: List<Int> = [2, 2, 2, 2]
 
 pub fn paired_lines(pairs: [(Pick, Pick)]) -> List<Line> {
   pairs.map(((first, second)) => Line.rule([first, second]))
+}
+
+pub type CommentedPairs = List<(Pick, Pick, Comment)>
+
+pub fn commented_lines(pairs: [(Pick, Pick, Comment)]) -> List<Line> {
+  pairs.map(((first, second, comment)) => Line.commented([first, second], comment))
 }
 
 // Generated lists are short, so this makes a long one.
@@ -95,12 +124,13 @@ pub fn remaining_jobs(shape: [Int], lines: [WrittenLine]) -> List<Text> {
   all_jobs(shape).filter(job => not is_removed(job, lines)).map(job => job.join(", "))
 }
 
-data NumberedRule { number: Int, words: List<Text> }
+data NumberedRule { number: Int, words: List<Text>, is_marked: Bool }
 
 fn NumberedRule.cited(self) -> Text { "line {@number}: {@words.join(", ")}" }
 
 fn NumberedRule.covers(self, other: NumberedRule) -> Bool {
-  is_within(@words, other.words) and (@number < other.number or not is_within(other.words, @words))
+  if other.is_marked or not is_within(@words, other.words) { return false }
+  @is_marked or @number < other.number or not is_within(other.words, @words)
 }
 
 fn NumberedRule.matches(self, job: [Text]) -> Bool { is_within(@words, job) }
@@ -116,7 +146,11 @@ data Sorted {
 fn sort_rules(shape: [Int], lines: [WrittenLine], first_line: Int) -> Sorted {
   jobs = all_jobs(shape)
   rules = List
-    .filled_by(lines.size, at => NumberedRule { number: first_line + at, words: lines[at].words })
+    .filled_by(lines.size, at => NumberedRule {
+      number: first_line + at,
+      words: lines[at].words,
+      is_marked: lines[at].is_marked,
+    })
     .filter(rule => not rule.words.is_empty())
   var dead = List<NumberedRule>(), covered = List<NumberedRule>(), rest = List<NumberedRule>()
   for rule in rules {
@@ -131,6 +165,7 @@ fn sort_rules(shape: [Int], lines: [WrittenLine], first_line: Int) -> Sorted {
 
   var staying = copy rest
   for rule in reverse rest {
+    if rule.is_marked { continue }
     others = staying.filter(other => other != rule)
     if jobs.all(job => not rule.matches(job) or others.any(other => other.matches(job))) {
       staying = others
@@ -140,21 +175,27 @@ fn sort_rules(shape: [Int], lines: [WrittenLine], first_line: Int) -> Sorted {
   Sorted { dead, covered, redundant: rest.filter(rule => not staying.has(rule)), staying }
 }
 
+pub fn dead_count(shape: [Int], lines: [WrittenLine]) -> Int {
+  sort_rules(shape, lines, 0).dead.size
+}
+
 pub fn without_needless(shape: [Int], lines: [WrittenLine]) -> List<WrittenLine> {
   staying = sort_rules(shape, lines, 0).staying
   var left = List<WrittenLine>()
   for at, line in lines {
-    if line.words.is_empty() or staying.any(rule => rule.number == at) { left.push(line) }
+    if line.words.is_empty() or line.is_marked or staying.any(rule => rule.number == at) {
+      left.push(line)
+    }
   }
 
   left
 }
 
 // Goes by the jobs alone, and not by what the report would call each rule.
-pub fn every_rule_matters(shape: [Int], lines: [WrittenLine]) -> Bool {
+pub fn unmarked_rules_matter(shape: [Int], lines: [WrittenLine]) -> Bool {
   remaining = remaining_jobs(shape, lines)
   for at, line in lines {
-    if line.words.is_empty() { continue }
+    if line.words.is_empty() or line.is_marked { continue }
     if remaining_jobs(shape, lines[..at] + lines[at + 1..]) == remaining { return false }
   }
 

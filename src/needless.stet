@@ -1,10 +1,10 @@
-// The lines of an exclusion list whose rules are dead, covered or redundant.
+// The lines of an exclusion list whose rules are unmarked, and dead, covered or redundant.
 import ./exclusions { Verdict, is_excluded, is_rising, keeps_enough, keeps_no_more, meets_all }
 import ./matrix { Axis, Job, Matrix, is_job }
 import ./rule_list { RuleList, is_read_from, line_matches, lines_remove }
-import ./syntax { terms_of }
+import ./syntax { has_mark, terms_of }
 
-spec fn has_rule(line: Str) -> Bool { terms_of(line).size > 0 }
+spec fn has_unmarked_rule(line: Str) -> Bool { terms_of(line).size > 0 and not has_mark(line) }
 
 // Whether deleting just this line would bring a job back.
 spec fn matters(axes: [Axis], lines: [Text], place: Int) -> Bool {
@@ -14,8 +14,8 @@ spec fn matters(axes: [Axis], lines: [Text], place: Int) -> Bool {
   }
 }
 
-pub spec fn every_rule_matters(axes: [Axis], lines: [Text]) -> Bool {
-  every place, line in lines { not has_rule(line) or matters(axes, lines, place) }
+pub spec fn unmarked_rules_matter(axes: [Axis], lines: [Text]) -> Bool {
+  every place, line in lines { not has_unmarked_rule(line) or matters(axes, lines, place) }
 }
 
 pub spec fn remove_the_same_jobs(axes: [Axis], one: [Text], other: [Text]) -> Bool {
@@ -26,8 +26,8 @@ pub spec fn remove_the_same_jobs(axes: [Axis], one: [Text], other: [Text]) -> Bo
   }
 }
 
-spec fn only_rules_go(lines: [Text], gone: [Int]) -> Bool {
-  every place in gone { 0 <= place < lines.size and has_rule(lines[place]) }
+spec fn only_unmarked_rules_go(lines: [Text], gone: [Int]) -> Bool {
+  every place in gone { 0 <= place < lines.size and has_unmarked_rule(lines[place]) }
 }
 
 spec fn leaves_enough(axes: [Axis], lines: [Text], gone: [Int]) -> Bool {
@@ -47,17 +47,21 @@ spec fn still_matters(axes: [Axis], lines: [Text], gone: [Int], place: Int) -> B
   }
 }
 
-// These lines have rules that can all go at once, and after that no other can.
+// These lines have unmarked rules that can all go at once, and after that no other such rule can.
 pub spec fn can_go(axes: [Axis], lines: [Text], gone: [Int]) -> Bool {
-  only_rules_go(lines, gone) and leaves_enough(axes, lines, gone) and every place, line in lines {
-    gone.has(place) or not has_rule(line) or still_matters(axes, lines, gone, place)
-  }
+  only_unmarked_rules_go(lines, gone)
+    and leaves_enough(axes, lines, gone)
+    and every place, line in lines {
+      gone.has(place) or not has_unmarked_rule(line) or still_matters(axes, lines, gone, place)
+    }
 }
 
 spec fn are_places(gone: [Int], list: RuleList, verdicts: [Verdict]) -> Bool {
   verdicts.size <= list.places.size
     and (every place in gone { list.places[..verdicts.size].has(place) })
-    and every at, verdict in verdicts { gone.has(list.places[at]) == (verdict is not :kept) }
+    and every at, verdict in verdicts {
+      gone.has(list.places[at]) == (verdict is not :kept and not list.marks[at])
+    }
 }
 
 // The positions of the needless rules' lines.
@@ -67,7 +71,7 @@ pub fn places(list: RuleList, verdicts: [Verdict]) -> List<Size> {
 
   var found = List<Size>()
   for at, verdict in verdicts {
-    if verdict is not :kept { found.push(list.places[at]) }
+    if verdict is not :kept and not list.marks[at] { found.push(list.places[at]) }
   }
 
   found
@@ -82,11 +86,12 @@ pub proof fn the_places_can_go(
   gone: [Size],
 ) {
   require is_read_from(list, matrix.axes, lines)
-  require keeps_enough(matrix, list.rules, verdicts) and keeps_no_more(matrix, list.rules, verdicts)
+  require keeps_enough(matrix, list.rules, verdicts)
+  require keeps_no_more(matrix, list.rules, list.marks, verdicts)
   require are_places(gone, list, verdicts)
   claim can_go(matrix.axes, lines, gone)
 
-  prove only_rules_go(lines, gone)
+  prove only_unmarked_rules_go(lines, gone)
   prove every job: Job {
     if is_job(matrix.axes, job) and lines_remove(matrix.axes, lines, job) {
       is_excluded(job, list.rules)
@@ -95,19 +100,23 @@ pub proof fn the_places_can_go(
 
   prove leaves_enough(matrix.axes, lines, gone)
   prove every at, place in list.places {
-    if verdicts[at] is :kept { still_matters(matrix.axes, lines, gone, place) }
+    if verdicts[at] is :kept and not list.marks[at] {
+      still_matters(matrix.axes, lines, gone, place)
+    }
   }
 
   prove every place in list.places {
-    gone.has(place) or still_matters(matrix.axes, lines, gone, place)
+    gone.has(place) or has_mark(lines[place]) or still_matters(matrix.axes, lines, gone, place)
   }
 
-  prove every place, line in lines { has_rule(line) == list.places.has(place) }
+  prove every place, line in lines {
+    has_unmarked_rule(line) == (list.places.has(place) and not has_mark(line))
+  }
 }
 
 pub proof fn none_go_if_all_matter(axes: [Axis], lines: [Text], gone: [Size]) {
   require can_go(axes, lines, gone)
-  claim gone.is_empty() == every_rule_matters(axes, lines)
+  claim gone.is_empty() == unmarked_rules_matter(axes, lines)
 }
 
 // `shorter` has the lines at the positions that are left, in order.
@@ -129,13 +138,13 @@ proof fn what_is_left_matters(
 ) {
   require can_go(axes, lines, gone) and is_left(shorter, left, lines, gone)
   claim remove_the_same_jobs(axes, lines, shorter)
-  claim every_rule_matters(axes, shorter)
+  claim unmarked_rules_matter(axes, shorter)
 }
 
 pub proof fn deleting_is_safe(axes: [Axis], lines: [Text], gone: [Size]) {
   require can_go(axes, lines, gone)
   claim remove_the_same_jobs(axes, lines, delete(lines, gone))
-  claim every_rule_matters(axes, delete(lines, gone))
+  claim unmarked_rules_matter(axes, delete(lines, gone))
 
   left = range_list(0, lines.size).filter(at => not gone.has(at))
   prove is_rising(left)

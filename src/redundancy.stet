@@ -17,15 +17,17 @@ pub spec fn has_other_rule(
   }
 }
 
-// Tries the candidates from the last to the first, and returns those that aren't redundant. Both
-// lists have positions in `rules`.
-pub fn staying_rules(rules: [Rule], candidates: [Size], jobs: [Job]) -> List<Size> {
+// Tries the candidates from the last to the first, and returns those that are marked or aren't
+// redundant. Both lists have positions in `rules`.
+pub fn staying_rules(rules: [Rule], marks: [Bool], candidates: [Size], jobs: [Job]) -> List<Size> {
+  require marks.size == rules.size
   proved require is_rising(candidates) and every at in candidates { at < rules.size }
   claim is_rising(result) and every at in result { candidates.has(at) }
   claim every at in candidates {
-    result.has(at) == any job in jobs {
-      meets_all(job, rules[at]) and not has_other_rule(job, rules, at, candidates, result)
-    }
+    result.has(at)
+      == (marks[at] or any job in jobs {
+        meets_all(job, rules[at]) and not has_other_rule(job, rules, at, candidates, result)
+      })
   }
 
   // When a rule has its turn, no earlier one has been set aside. So it can only be needed for a job
@@ -35,12 +37,15 @@ pub fn staying_rules(rules: [Rule], candidates: [Size], jobs: [Job]) -> List<Siz
   for turn, at in reverse candidates {
     invariant is_rising(staying) and every later in staying { candidates[turn..].has(later) }
     invariant every tried in candidates[turn..] {
-      staying.has(tried) == any job in jobs {
-        meets_all(job, rules[tried]) and not has_other_rule(job, rules, tried, candidates, staying)
-      }
+      staying.has(tried)
+        == (marks[tried] or any job in jobs {
+          meets_all(job, rules[tried])
+            and not has_other_rule(job, rules, tried, candidates, staying)
+        })
     }
 
-    is_redundant = groups[at].all(job => staying.any(later => matches(rules[later], jobs[job])))
+    is_redundant = not marks[at]
+      and groups[at].all(job => staying.any(later => matches(rules[later], jobs[job])))
     if not is_redundant { staying.insert(0, at) }
   }
 

@@ -47,10 +47,11 @@ fn explain(fault: Fault) -> Text {
 // The report from "Dead rules" on, and the positions of the lines that it calls needless.
 pub data Findings { lines: List<Text>, needless: List<Size> = [] }
 
-// The lines that it names can all go at once, and there are none exactly when every rule matters.
+// The lines that it names can all go at once, and there are none exactly when every unmarked rule
+// matters.
 spec fn names_the_needless(findings: Findings, matrix: Matrix, lines: [Text]) -> Bool {
   needless.can_go(matrix.axes, lines, findings.needless)
-    and findings.needless.is_empty() == needless.every_rule_matters(matrix.axes, lines)
+    and findings.needless.is_empty() == needless.unmarked_rules_matter(matrix.axes, lines)
 }
 
 // The findings are apart from the jobs, since they're also shown when the editor reopens.
@@ -76,7 +77,7 @@ pub fn review(matrix: Matrix, listing: Listing, list: RuleList) -> Report {
 
 pub fn findings_on(matrix: Matrix, listing: Listing, list: RuleList, jobs: Selection) -> Findings {
   proved require exclusions.are_removed(matrix, list.rules, jobs.removed)
-  spec judged = exclusions.judge(matrix, list.rules, jobs.removed)
+  spec judged = exclusions.judge(matrix, list.rules, list.marks, jobs.removed)
   claim result.lines
     == dead_section(listing, list, judged)
       + covered_section(listing, list, judged)
@@ -90,7 +91,7 @@ pub fn findings_on(matrix: Matrix, listing: Listing, list: RuleList, jobs: Selec
     needless.none_go_if_all_matter(matrix.axes, listing.lines, result.needless)
   }
 
-  verdicts = exclusions.judge(matrix, list.rules, jobs.removed)
+  verdicts = exclusions.judge(matrix, list.rules, list.marks, jobs.removed)
   var lines = dead_rules(listing, list, verdicts)
     + covered_rules(listing, list, verdicts)
     + redundant_rules(listing, list, verdicts)

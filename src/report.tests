@@ -81,6 +81,11 @@ test "it agrees on rules that overlap heavily" (pairs: model.Pairs) {
   expect_model_report(shape, model.write_out(shape, model.paired_lines(pairs)))
 }
 
+test "it agrees when some of them are marked" (pairs: model.CommentedPairs) {
+  shape = model.binary_shape
+  expect_model_report(shape, model.write_out(shape, model.commented_lines(pairs)))
+}
+
 test "it agrees when an axis has no values" (shape: Shape, lines: List<Line>) {
   expect_model_report(shape.first_items(4) + [0], model.write_out(shape.first_items(4), lines))
 }

@@ -81,13 +81,14 @@ fn edit_and_save(
       or (last io.save_private(_, kept) returned _ and kept == as_output(reviewed))
   }
 
-  // If a deletion was asked for, it has left exactly the same jobs, and every rule matters.
+  // If a deletion was asked for, it has left exactly the same jobs, and every unmarked rule
+  // matters.
   claim before review_and_ask(_, reviewed, _) {
     if last question.ask returned :delete {
       last needless.delete(longer, _) returned shorter
         and shorter == reviewed
         and needless.remove_the_same_jobs(file.axes, longer, shorter)
-        and needless.every_rule_matters(file.axes, shorter)
+        and needless.unmarked_rules_matter(file.axes, shorter)
     }
   }
 
@@ -191,10 +192,10 @@ fn review_and_ask(matrix: Matrix, lines: [Text], edit findings: Findings) -> Cho
     }
   }
 
-  // Deleting is offered exactly when the rules can be read and one of them doesn't matter.
+  // Deleting is offered exactly when the rules can be read and an unmarked one doesn't matter.
   claim before question.ask(choices) {
     if rule_list.read(matrix.axes, lines) returns _ {
-      choices.has(:delete) == not needless.every_rule_matters(matrix.axes, lines)
+      choices.has(:delete) == not needless.unmarked_rules_matter(matrix.axes, lines)
     } else {
       not choices.has(:delete)
     }
@@ -207,7 +208,7 @@ fn review_and_ask(matrix: Matrix, lines: [Text], edit findings: Findings) -> Cho
 
   claim if succeeds and result is :delete {
     needless.can_go(matrix.axes, lines, findings.needless)
-      and not needless.every_rule_matters(matrix.axes, lines)
+      and not needless.unmarked_rules_matter(matrix.axes, lines)
       and last report.review(_, listed, _) returned made
       and listed.lines == lines
       and made.findings.needless == findings.needless
