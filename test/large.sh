@@ -1,6 +1,6 @@
 #!/bin/sh
 # Reviews a matrix of a million jobs, with 201 rules, then a list of 10,000 rules, and then a
-# million jobs with 200 rules that overlap heavily.
+# million jobs with 200 rules that overlap heavily, with and without marks.
 set -eu
 digits='0 1 2 3 4 5 6 7 8 9'
 
@@ -54,6 +54,7 @@ awk 'BEGIN {
   }
   print "x0=0\nx0=1"
 }' > overlapping
+awk 'NR > 21 && NR % 2 == 0 { $0 = $0 "  # keep" } 1' overlapping > marked
 
 echo quit | VISUAL=true timeout 30 "$PROGRAM" overlapping | grep -v '^  x' > report
 grep -qx 'Redundant rules: 198' report
@@ -68,3 +69,11 @@ printf 'delete\naccept\n' | VISUAL=true timeout 30 "$PROGRAM" overlapping | grep
 [ "$(grep -cx 'Removed jobs: 1048576' report)" -eq 2 ]
 [ "$(sed 1,21d overlapping | tr '\n' ' ')" = 'x0=0 x0=1 ' ]
 "$PROGRAM" --check overlapping > checked
+
+# Every other rule is marked. Of the rest, only the last matters.
+{ head -n 21 marked; grep '# keep$' marked; echo x0=1; } > expected
+printf 'delete\naccept\n' | VISUAL=true timeout 30 "$PROGRAM" marked | grep -v '^ ' > report
+[ "$(grep -cx 'Removed jobs: 1048576' report)" -eq 2 ]
+grep -qx 'Redundant rules: 99' report
+diff expected marked
+timeout 30 "$PROGRAM" --check marked > checked
