@@ -102,7 +102,7 @@ fn has_all(more: [Condition], fewer: [Condition]) -> Bool {
 // Finds a rule that covers this one and that nothing covers in turn, so that the report never
 // points to a rule that it also calls covered.
 fn broadest_cover(rules: [Rule], marks: [Bool], narrow: Size) -> Size? {
-  require narrow < rules.size and marks.size == rules.size
+  require narrow < rules.size and marks.size == rules.size and not marks[narrow]
   claim if result is some(broad) { covers(rules, marks, broad, narrow) }
   claim every other in 0..rules.size { not covers(rules, marks, other, result else narrow) }
 
@@ -116,7 +116,7 @@ fn broadest_cover(rules: [Rule], marks: [Bool], narrow: Size) -> Size? {
     invariant every other in 0..at { not covers(rules, marks, other, best) }
 
     if not has_all(rules[best], rule) { continue }
-    wins_a_tie = if marks[at] == marks[best] { at < best } else { marks[at] }
+    wins_a_tie = (at < best or marks[at]) and not marks[best]
     if wins_a_tie or not has_all(rule, rules[best]) { best = at }
   }
 
