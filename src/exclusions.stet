@@ -109,7 +109,7 @@ fn broadest_cover(rules: [Rule], marks: [Bool], narrow: Size) -> Size? {
   var best = narrow
   for at, rule in rules {
     // The best so far is the rule itself, until one is found that covers it.
-    invariant best == narrow or covers(rules, marks, best, narrow)
+    invariant best == narrow or (best < at and covers(rules, marks, best, narrow))
 
     // Covering is transitive, so a rule that was passed over can't cover a later best, and one pass
     // is enough.

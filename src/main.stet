@@ -41,6 +41,11 @@ claim before needless.delete(lines, places) {
     and reviewed.findings.needless == places
 }
 
+// It never takes out a marked rule.
+claim before needless.delete(lines, places) {
+  every place, line in lines { not (places.has(place) and syntax.has_mark(line)) }
+}
+
 // The matrix is all that was read from its file.
 spec fn was_read(file: MatrixFile) -> Bool {
   last file_changes.snapshot returned seen
