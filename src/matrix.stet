@@ -47,19 +47,10 @@ pub fn Matrix.new(take axes: List<Axis>) -> Matrix {
 
   var jobs: List<Job> = [[]]
   for at, axis in axes {
-    invariant every job in jobs { is_job(axes[..at], job) }
-    invariant every job: Job {
-      if is_job(axes[..at], job) { jobs.has(job) }
-    }
-
-    invariant has_no_repeats(jobs)
+    // The jobs are the full product of the axes so far, and each is there once.
+    invariant has_no_repeats(jobs) and every job: Job { jobs.has(job) == is_job(axes[..at], job) }
 
     jobs = crossed(jobs, axis.values.size)
-    prove every job: Job {
-      if is_job(axes[..at + 1], job) { jobs.has(job) }
-    } by {
-      prove is_job(axes[..at], job[..at])
-    }
   }
 
   Matrix { axes, jobs }
