@@ -3,7 +3,8 @@
 Opens a test matrix's exclusion rules in your editor, below a list of its axes. When the editor
 closes, it reports the jobs that the rules remove, and the *needless* rules: dead ones, which match
 no job, those that a broader rule already covers, and those that other rules make redundant. You
-then accept, edit again, delete the needless rules or quit. Only accepting saves.
+then accept, edit again, delete the needless rules or quit. Only accepting saves. A rule that you
+mark with `# keep` is never needless.
 
     stet build -o tmp/exclusions
     tmp/exclusions example.matrix           # edit in $VISUAL, or else $EDITOR
@@ -55,9 +56,9 @@ MB with twenty. The time grows with the jobs times the rules, so 10,000 rules ta
 minute.
 
 ## Redundant rules
-With the dead and covered rules set aside, the rest are tried from the last line up. A rule is
-redundant if each of its jobs is also matched by another rule that hasn't been set aside, and then
-it's set aside too. Here the two rules above the last remove all of its jobs between them:
+With the dead and covered rules set aside, the rest are tried from the last line up. An unmarked rule
+is redundant if each of its jobs is also matched by another rule that hasn't been set aside, and
+then it's set aside too. Here the two rules above the last remove all of its jobs between them:
 
     os: linux, macos
     node: 20, 22
@@ -90,6 +91,23 @@ When a report lists a needless rule, the question has one more choice. With no t
 as an edit, so nothing is saved until you accept. On the file above, `d` and then `a` take out the
 last line, and the same four jobs are removed.
 
+## Marking a rule to keep
+A rule is *marked* if the comment on its line is `keep`, or begins with `keep:`. Spaces around the
+comment's text don't count. With this as its last line, the file above passes `--check`:
+
+    os=macos, node=20  # keep: slow
+
+`#keep` marks a rule too. `# Keep`, `# keeper` and `# keep this` don't, and nor does a comment on a
+line of its own.
+
+A marked rule removes its jobs like any other, but it's never needless. It isn't listed or counted
+as covered or redundant, deleting leaves it alone, and it never makes deleting be offered. The other
+rules are judged with every marked rule as one that stays, so it can be named in a "covered by" or
+"also removed by" line. It covers an unmarked rule with the same conditions, even an earlier one.
+
+A mark doesn't hide a mistake. A marked rule that matches no job is still listed as dead, though it
+isn't deleted and doesn't fail `--check`. One that names an unknown axis or value is still rejected.
+
 ## What's proved
 These hold for any file and any edit. None of them says that a run finishes, or has enough memory.
 
@@ -98,27 +116,31 @@ Reading:
   and no axis or value is there twice. The exclusions are all of the lines below.
 - A file that isn't refused has at least one job before its rules are applied.
 - Each exclusion that isn't blank or a comment gives one rule, with just the conditions in it.
+- A rule is marked exactly when the comment on its line is `keep`, or begins with `keep:`.
 - A line is rejected exactly when one of its conditions isn't a known axis with a value of its own.
 
 Jobs and verdicts:
 - The jobs that remain are exactly the full product minus those that some line matches. The removed
   jobs are exactly the rest, and neither list has a job twice.
-- A rule is judged dead exactly when it matches no job.
+- A rule is judged dead exactly when it matches no job, whether it's marked or not.
+- A marked rule is never judged covered or redundant.
 - A rule is judged covered only by another whose conditions are a subset of its own, and which
   matches every job that it does. That other rule is neither dead nor covered.
-- Any other rule is judged redundant exactly when each of its jobs is matched by an earlier rule
-  that's neither dead nor covered, or by a later one that stays. It names just the rules that stay
-  and share a job with it, in rising order.
+- An unmarked rule that isn't dead is judged covered if a marked one has the same conditions.
+- An unmarked rule that's neither dead nor covered is judged redundant exactly when each of its jobs
+  is matched by an earlier rule that's neither, or by a later one that stays. It names just the
+  rules that stay and share a job with it, in rising order.
 
 Deleting and checking:
-- Deleting is offered exactly when no rule is rejected and some rule doesn't matter, which means
-  that deleting it alone would bring no job back.
+- Deleting is offered exactly when no rule is rejected and some unmarked rule doesn't matter, which
+  means that deleting it alone would bring no job back.
 - A deletion happens only when it's chosen. It takes out just the lines of the rules that the last
   report judged needless, and keeps the others in order.
-- It leaves exactly the same jobs, and after it every rule matters.
+- It never takes out a marked rule. It leaves exactly the same jobs, and after it every unmarked
+  rule matters.
 - If the file isn't refused and the output can be written, the check gives 0 exactly when no rule is
-  rejected and every rule matters. Once the file has been read, it touches no file, runs no program
-  and reads no input.
+  rejected and every unmarked rule matters. Once the file has been read, it touches no file, runs no
+  program and reads no input.
 
 Printing:
 - The report has those removed jobs, and those dead, covered and redundant rules, with their counts
@@ -144,8 +166,8 @@ Saving:
   they've been saved. Keeping or removing a copy touches no file but the one with that copy's name.
 
 ## What's only tested
-Whole sessions are compared with a plain model, on generated axes, rules, comments and edits. That
-and other tests cover what the proofs leave out:
+Whole sessions are compared with a plain model, on generated axes, rules, comments, marks and edits.
+That and other tests cover what the proofs leave out:
 - That a good file isn't refused, that a bad name is, and that accepting does lead to a save.
 - That the editor is shown all of your lines, unaltered, and that a report's line numbers are the
   editor's.
