@@ -56,8 +56,8 @@ MB with twenty. The time grows with the jobs times the rules, so 10,000 rules ta
 minute.
 
 ## Redundant rules
-With the dead and covered rules set aside, the rest are tried from the last line up. An unmarked rule
-is redundant if each of its jobs is also matched by another rule that hasn't been set aside, and
+With the dead and covered rules set aside, the rest are tried from the last line up. An unmarked
+rule is redundant if each of its jobs is also matched by another that hasn't been set aside, and
 then it's set aside too. Here the two rules above the last remove all of its jobs between them:
 
     os: linux, macos
