@@ -109,59 +109,59 @@ A mark doesn't hide a mistake. A marked rule that matches no job is still listed
 isn't deleted and doesn't fail `--check`. One that names an unknown axis or value is still rejected.
 
 ## What's proved
-These hold for any file and any edit. None of them says that a run finishes, or has enough memory.
+These hold for any file that isn't refused, and any edit. They don't say that a good file can be
+opened, or that a run finishes or has enough memory. They also stop short of the command line: that
+each option does its own job, prints nothing more and exits with the right code is only tested.
 
 Reading:
-- Each line above `[exclude]` that isn't blank or a comment gives one axis, with all of its values,
-  and no axis or value is there twice. The exclusions are all of the lines below.
-- A file that isn't refused has at least one job before its rules are applied.
-- Each exclusion that isn't blank or a comment gives one rule, with just the conditions in it.
+- Each line above `[exclude]` that isn't blank or a comment gives one axis, with all of the values
+  that come before any comment. No axis is there twice, and no axis has a value twice.
+- There's at least one job before the rules are applied.
+- Each line below `[exclude]` that isn't blank or a comment gives one rule, with just the conditions
+  written on it.
 - A rule is marked exactly when the comment on its line is `keep`, or begins with `keep:`.
-- A line is rejected exactly when one of its conditions isn't a known axis with a value of its own.
+- A rule is rejected exactly when one of its conditions doesn't name an axis and one of its values.
 
-Jobs and verdicts:
-- The jobs that remain are exactly the full product minus those that some line matches. The removed
+Jobs and rules:
+- The jobs that remain are exactly the full product minus those that some rule matches. The removed
   jobs are exactly the rest, and neither list has a job twice.
-- A rule is judged dead exactly when it matches no job, whether it's marked or not.
-- A marked rule is never judged covered or redundant.
-- A rule is judged covered only by another whose conditions are a subset of its own, and which
+- A rule is called dead exactly when it matches no job, whether it's marked or not.
+- A marked rule is never called covered or redundant.
+- A rule is called covered only by another whose conditions are a subset of its own, and which
   matches every job that it does. That other rule is neither dead nor covered.
-- An unmarked rule that isn't dead is judged covered if a marked one has the same conditions.
-- An unmarked rule that's neither dead nor covered is judged redundant exactly when each of its jobs
-  is matched by an earlier rule that's neither, or by a later one that stays. It names just the
-  rules that stay and share a job with it, in rising order.
+- An unmarked rule that isn't dead is called covered if a marked one has the same conditions.
+- The rules called redundant are exactly those that "Redundant rules" above describes. Each is
+  listed with just the rules that stay and share a job with it, in order.
 
-Deleting and checking:
-- Deleting is offered exactly when no rule is rejected and some unmarked rule doesn't matter, which
-  means that deleting it alone would bring no job back.
-- A deletion happens only when it's chosen. It takes out just the lines of the rules that the last
-  report judged needless, and keeps the others in order.
+Deleting and checking, where a rule *matters* if deleting it alone would bring a job back:
+- Deleting is offered exactly when no rule is rejected and some unmarked rule doesn't matter.
+- A deletion happens only when it's chosen. It takes out just the lines of the needless rules in the
+  last report, and keeps the others in order.
 - It never takes out a marked rule. It leaves exactly the same jobs, and after it every unmarked
   rule matters.
-- If the file isn't refused and the output can be written, the check gives 0 exactly when no rule is
-  rejected and every unmarked rule matters. Once the file has been read, it touches no file, runs no
-  program and reads no input.
+- If its output can be written, `--check` passes exactly when no rule is rejected and every unmarked
+  rule matters. Once the file has been read, it touches no file, runs no program and reads no input.
 
 Printing:
-- The report has those removed jobs, and those dead, covered and redundant rules, with their counts
-  and each "covered by" and "also removed by" line, and nothing else. Each rule is quoted from the
-  line that it was read from.
-- If `--jobs` succeeds, it has printed each remaining job once, and nothing else.
+- The report on an edit has the removed jobs and the dead, covered and redundant rules, with their
+  counts, each "covered by" and "also removed by" line, and the number of jobs that remain. It has
+  nothing else, and quotes each rule from its own line. The line numbers, and what `--check` prints,
+  are only tested.
+- If `--jobs` succeeds, its list has each remaining job once, and nothing else.
 
 Saving:
-- Accepting is offered only after the whole report on those lines has gone to standard output, with
-  no failure to write it.
+- Accepting is offered only after the whole report has been written to standard output.
 - A save happens only if your last answer was to accept, by the menu or by typing `a` or `accept`.
-- It has the lines that were reported on, which are all that the editor was closed with, apart from
-  those with the program's marker and those that a deletion took out. The marker is `#|`, or
-  something longer that begins with it, and is never on a line that you were given to edit.
-- Above them are the file's own bytes as far as `[exclude]`, which is added if it's missing. If the
-  lines are the same as the file's, the save has the file's own bytes throughout.
-- Each axis and value in the saved rules is known. That's checked after every edit, and the proof is
-  that no save gets around the check.
-- The save goes to the file that was read, by a call that first compares the file with the bytes
-  that were read. Apart from that save, the editor's draft and the copy of your edit, the program
-  writes no file.
+- The lines that are saved are the ones that were reported on. They're all that you left in the
+  editor, except any that you then chose to delete and any that begin with the program's marker.
+- That marker is `#|`, made longer if need be so that none of the lines that you already had begins
+  with it.
+- The file keeps its own bytes as far as `[exclude]`, which is added if it's missing. If you changed
+  nothing, it keeps all of its bytes.
+- A rule with an unknown axis or value is never saved. That's checked after every edit, and the
+  proof is that no save gets around the check.
+- The save goes to the file that was read, and first compares that file with the bytes that were
+  read. The only other files that the program writes are the editor's draft and your edit's copy.
 - Changed rules are written to that copy before they're reported on, and it's removed only after
   they've been saved. Keeping or removing a copy touches no file but the one with that copy's name.
 
@@ -180,7 +180,7 @@ That and other tests cover what the proofs leave out:
 - That the copy of an edit is in the temporary folder, and outlives a run that's stopped.
 - That each run's copy has a name of its own, so that other runs leave it alone, whether they come
   later or at the same time. The name has 64 random bits, and isn't checked against the folder.
-- That the menu's labels and keys pick the choices that they should.
+- That the menu's labels and keys, and typed answers, pick the choices that they should.
 - That a saved file reads back with the same axes and rules.
 - That a save is all or nothing in a crash, and that the comparison refuses it if the file changed.
   Two runs of this tool take turns, but another program's write in the instant between the
