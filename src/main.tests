@@ -317,6 +317,21 @@ fn temp_files() -> List<Text> {
     .map(path => read_file(path) else panic("it was just listed"))
 }
 
+test "keys that are pressed before the menu appears are ignored" with scenarios {
+  with_tool(() => {
+    will_type(["os=linux\n"])
+    process = start_command("matrix", has_terminal: true)
+    process.type_text(each(" \r", "\u{1b}q\r", "cd\r", "q"))
+    expect process.wait_for_exit(1m) is none
+    expect process.terminal_output().contains("Accept and save")
+    expect read_file("matrix") == original
+
+    process.type_text("\r")
+    expect process.wait_for_exit(5s) == 0
+    expect read_file("matrix") == "{axes}os=linux\n"
+  })
+}
+
 test "an edit outlives a terminal that's closed at the question" with scenarios {
   with_tool(() => {
     will_type(["# an hour's work\nos=linux\n"])

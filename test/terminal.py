@@ -64,9 +64,23 @@ wait_for("Saved.")
 assert os.waitpid(pid, 0)[1] == 0
 assert matrix.read_text() == AXES
 
-# Ctrl-C in the middle of a long report ends the run, and the edit is left in a file.
+# Keys that are pressed during a report are ignored, so it's the later ones that answer. The report
+# is too long for the terminal's buffer, so it can't end before they're pressed.
 LARGE = "".join(f"{axis}: 0, 1, 2, 3, 4, 5, 6, 7, 8, 9\n" for axis in "abcde")
 matrix.write_text(LARGE)
+for early in [" \r", "\x1bq\r", "a\x04\x04", "a\r" * 1000]:
+    pid, terminal = start()
+    answer("type a rule:", "a=0\r")
+    answer("Removed jobs: 10000", early)
+    answer("Quit without saving", "q\r")
+    wait_for("Nothing was saved.")
+    assert os.waitstatus_to_exitcode(os.waitpid(pid, 0)[1]) == 1
+    assert matrix.read_text() == LARGE
+
+for path in temp.iterdir():
+    path.unlink()
+
+# Ctrl-C in the middle of a long report ends the run, and the edit is left in a file.
 pid, terminal = start()
 answer("type a rule:", "a=0  # my work\r")
 answer("Removed jobs: 10000", "\x03")
