@@ -1,4 +1,5 @@
-import server/scenarios { becomes_true, run_command, start_command }
+import tasks
+import server/scenarios { HostProcess, becomes_true, run_command, start_command }
 
 // Asks once, and prints the answer. An argument says what kind of report it follows.
 fn main() -> u8 {
@@ -68,6 +69,74 @@ test "in the menu, a choice's initial picks it" with scenarios {
       expect (report, keys, process.terminal_output().trim().ends_with(expected))
         == (report, keys, true)
     }
+  })
+}
+
+fn has_menu(process: HostProcess) -> Bool {
+  process.terminal_output().contains("Quit without saving")
+}
+
+fn expect_answer(process: HostProcess, expected: Choice) {
+  expect process.wait_for_exit(5s) == 0
+  expect process.terminal_output().trim().ends_with(expected.name)
+}
+
+table Key   | text: Str {
+  enter     | "\r"
+  line_feed | "\n"
+  space     | " "
+  a         | "a"
+  q         | "q"
+  down      | "\u{1b}[B"
+  escape    | "\u{1b}"
+  ctrl_d    | "\u{4}"
+  paste     | "\u{1b}[200~"
+}
+
+type PauseMs = Int where 0 <= it <= 120
+
+// Presses each key after its pause, and stops early if the menu appears.
+fn press_before_menu(process: HostProcess, presses: [(PauseMs, Key)]) {
+  for (pause, key) in presses {
+    _ = tasks.sleep(Duration.from_ms(pause))
+    if has_menu(process) { return }
+    process.type_text(key.text)
+  }
+}
+
+test "whatever is pressed before the menu appears, it waits, and takes the later answer" (
+  early: List<(PauseMs, Key)>,
+  answer: Choice,
+) with scenarios {
+  scenarios.run(main, autostart: false, () => {
+    process = start_command("needless", has_terminal: true)
+    press_before_menu(process, early)
+    expect process.wait_for_exit(1m) is none and has_menu(process)
+
+    process.type_text("\u{1b}[B".repeat(Int(answer)) + "\r")
+    expect_answer(process, answer)
+  })
+}
+
+test "an Enter that's held from before the menu answers nothing" with scenarios {
+  scenarios.run(main, autostart: false, () => {
+    process = start_command("", has_terminal: true)
+    for _ in 0..50 {
+      process.type_text("\r")
+      _ = tasks.sleep(30ms)
+    }
+
+    expect process.wait_for_exit(1m) is none and has_menu(process)
+  })
+}
+
+test "Ctrl-C quits even just before the menu appears, and among other keys" with scenarios {
+  scenarios.run(main, autostart: false, () => {
+    process = start_command("", has_terminal: true)
+    _ = tasks.sleep(50ms)
+    expect not has_menu(process)
+    process.type_text(each("\u{3}", " \r\u{3}\r", "\u{1b}\u{3}"))
+    expect_answer(process, :quit)
   })
 }
 
