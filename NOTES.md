@@ -26,6 +26,7 @@
     bring a job back.
 12. `--check` exits with 0 exactly when nothing is refused or rejected, and every unmarked rule
     matters.
+13. At the menu, my file is saved only by an Enter that I press after the menu has appeared.
 
 ## Other rules
 - The matrix is always in README.md's text format. No CI system's own file is read, and a CI script
@@ -72,6 +73,8 @@
 - The menu starts on "Accept and save" whenever that's offered, and shows what Enter will choose.
   A choice's initial and then Enter picks it. Typing filters the menu, so `c` or `s` accept too,
   and `d` picks "Edit again" when deleting isn't offered.
+- Each menu appears once no key has been pressed for a tenth of a second, so a key that's held down
+  delays it. Answers that are read as plain lines can still be typed ahead.
 - At the question, Esc, Ctrl-C and the end of the input mean quit. During a report, Ctrl-C ends the
   run at once. With no terminal, the answer is read from a line of standard input: `a`, `e`, `d` or
   `q`, or `accept`, `edit`, `delete` or `quit`. One that isn't offered is asked again.

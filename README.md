@@ -15,6 +15,9 @@ It exits with 0 if it saved, printed the jobs or passed the check. It exits with
 `--check` found a needless rule, or if either option met a rejected rule, and with 2 for any other
 trouble, such as giving both options.
 
+Keys that you press before a menu appears are ignored, apart from Ctrl-C, which ends the run. That
+goes by when the menu is sent to your terminal, which over a slow connection is before you see it.
+
 Until an edit is saved, a copy of it is kept in `exclusions-….txt`, in $TMPDIR or else /tmp. If you
 quit, press Ctrl-C or lose the terminal, it's still there. No other run changes or removes it.
 
@@ -180,7 +183,8 @@ That and other tests cover what the proofs leave out:
 - That the copy of an edit is in the temporary folder, and outlives a run that's stopped.
 - That each run's copy has a name of its own, so that other runs leave it alone, whether they come
   later or at the same time. The name has 64 random bits, and isn't checked against the folder.
-- That the menu's labels and keys, and typed answers, pick the choices that they should.
+- That the menu's labels and keys, and typed answers, pick the choices that they should, and that
+  keys pressed before the menu appears are ignored.
 - That a saved file reads back with the same axes and rules.
 - That a save is all or nothing in a crash, and that the comparison refuses it if the file changed.
   Two runs of this tool take turns, but another program's write in the instant between the

@@ -5,6 +5,7 @@ import sockets
 import system
 import terminal
 import extra/prompt
+import ./menu_keys
 
 pub table Choice | label: Str {
   accept         | "Accept and save"
@@ -41,7 +42,7 @@ pub fn ask(choices: [Choice]) -> Choice {
 
 fn from_menu(choices: [Choice]) -> Size? {
   var menu = prompt.Menu.new("What next?", choices.map(choice => copy choice.label))
-  terminal.prompt(screen => with screen_io.ScreenIo = screen { menu.select() })
+  terminal.prompt(screen => with screen_io.ScreenIo = screen { menu_keys.select(edit menu) })
 }
 
 // For a pipe or a dumb terminal. There's no default, so that a stray Enter can't accept.
