@@ -332,6 +332,19 @@ test "keys that are pressed before the menu appears are ignored" with scenarios 
   })
 }
 
+test "Esc with q right behind it quits, and a later Enter saves nothing" with scenarios {
+  with_tool(() => {
+    will_type(["os=linux\n"])
+    process = start_until_asked()
+    process.type_text("\u{1b}q")
+    _ = tasks.sleep(each(0s, 1s))
+    process.type_text("\r")
+    expect process.wait_for_exit(5s) == 1
+    expect process.terminal_output().trim().ends_with("Nothing was saved.")
+    expect read_file("matrix") == original
+  })
+}
+
 test "an edit outlives a terminal that's closed at the question" with scenarios {
   with_tool(() => {
     will_type(["# an hour's work\nos=linux\n"])

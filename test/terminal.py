@@ -64,6 +64,15 @@ wait_for("Saved.")
 assert os.waitpid(pid, 0)[1] == 0
 assert matrix.read_text() == AXES
 
+# Esc quits, even with a letter right behind it.
+for keys in ["\x1b", "\x1bq\r", "\x1bq", "\x1bO"]:
+    pid, terminal = start()
+    answer("type a rule:", "os=linux\r")
+    answer("Quit without saving", keys)
+    wait_for("Nothing was saved.")
+    assert os.waitstatus_to_exitcode(os.waitpid(pid, 0)[1]) == 1
+    assert matrix.read_text() == AXES
+
 # Keys that are pressed during a report are ignored, so it's the later ones that answer. The report
 # is too long for the terminal's buffer, so it can't end before they're pressed.
 LARGE = "".join(f"{axis}: 0, 1, 2, 3, 4, 5, 6, 7, 8, 9\n" for axis in "abcde")
