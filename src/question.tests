@@ -140,6 +140,83 @@ test "Ctrl-C quits even just before the menu appears, and among other keys" with
   })
 }
 
+fn start_menu() -> HostProcess {
+  process = start_command("", has_terminal: true)
+  expect becomes_true(1s, () => has_menu(process))
+  process
+}
+
+test "Esc quits by itself, whichever key is right behind it" with scenarios {
+  scenarios.run(main, autostart: false, () => {
+    for behind in List.filled_by(128, code => "{Char(u8(code))}") + ["é", "\u{1b}[A"] {
+      for enter in ["", "\r"] {
+        process = start_menu()
+        process.type_text("\u{1b}{behind}{enter}")
+        expect (behind, enter, process.wait_for_exit(200ms)) == (behind, enter, some(0))
+        expect_answer(process, :quit)
+      }
+    }
+  })
+}
+
+test "nothing is accepted after Esc, whatever is pressed around it, at any pace" (
+  before: List<Key>,
+  after: List<(PauseMs, Key)>,
+) with scenarios {
+  scenarios.run(main, autostart: false, () => {
+    process = start_menu()
+
+    // An earlier Enter would be the answer, and what's inside a paste isn't a key.
+    for key in before {
+      if key is not :enter | :line_feed | :paste { process.type_text(key.text) }
+    }
+
+    process.type_text("\u{1b}")
+    for (pause, key) in after + [(0, Key.enter)] {
+      _ = tasks.sleep(Duration.from_ms(pause))
+      process.type_text(key.text)
+    }
+
+    expect_answer(process, :quit)
+  })
+}
+
+// Up is sent as one of these and then A, with no pause.
+test "Esc and the start of an arrow quit, if the rest is late or isn't a key" with scenarios {
+  scenarios.run(main, autostart: false, () => {
+    (start, pause, rest) = each(("O", 60ms, "A"), ("[", 60ms, "A"), ("O", 0s, "q"), ("P", 0s, "1"))
+    process = start_menu()
+    process.type_text("\u{1b}{start}")
+    _ = tasks.sleep(pause)
+    process.type_text("{rest}\r")
+    expect_answer(process, :quit)
+  })
+}
+
+test "the keys that a terminal sends as Esc and more don't quit" with scenarios {
+  scenarios.run(main, autostart: false, () => {
+    for (keys, expected) in [
+      ("\u{1b}[B", Choice.edit_again),
+      ("\u{1b}OB", :edit_again),
+      ("\u{1b}[A\u{1b}OA", :edit_again),
+      ("\u{1b}[6~\u{1b}[5~", :accept),
+      ("\u{1b}[C\u{1b}[D\u{1b}[H\u{1b}[3~\u{1b}OP\u{1b}[1;3C\u{1b}[E", :accept),
+      ("\u{1b}[200~edit\u{1b}[201~", :edit_again),
+    ] {
+      // Over a slow connection, the bytes of one key can come apart.
+      for pause in [0s, 20ms] {
+        process = start_menu()
+        for byte in "{keys}\r".bytes {
+          process.type_bytes([byte])
+          _ = tasks.sleep(pause)
+        }
+
+        expect_answer(process, expected)
+      }
+    }
+  })
+}
+
 test "without a terminal, it asks until a line names a choice" with scenarios {
   scenarios.run(main, autostart: false, () => {
     expect run_command("", input: "a\n").stdout == "accept\n"
