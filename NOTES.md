@@ -26,7 +26,8 @@
     bring a job back.
 12. `--check` exits with 0 exactly when nothing is refused or rejected, and every unmarked rule
     matters.
-13. At the menu, my file is saved only by an Enter that I press after the menu has appeared.
+13. At the menu, my file is saved only by an Enter that I press after the menu has appeared, and
+    never after Esc.
 
 ## Other rules
 - The matrix is always in README.md's text format. No CI system's own file is read, and a CI script
@@ -75,6 +76,8 @@
   and `d` picks "Edit again" when deleting isn't offered.
 - Each menu appears once no key has been pressed for a tenth of a second, so a key that's held down
   delays it. Answers that are read as plain lines can still be typed ahead.
+- A terminal sends Alt and a key as Esc and that key, so at the menu those quit too. Esc doesn't
+  quit if what follows at once makes it another key, as `[A` or `OA` makes it Up, or inside a paste.
 - At the question, Esc, Ctrl-C and the end of the input mean quit. During a report, Ctrl-C ends the
   run at once. With no terminal, the answer is read from a line of standard input: `a`, `e`, `d` or
   `q`, or `accept`, `edit`, `delete` or `quit`. One that isn't offered is asked again.

@@ -17,6 +17,7 @@ trouble, such as giving both options.
 
 Keys that you press before a menu appears are ignored, apart from Ctrl-C, which ends the run. That
 goes by when the menu is sent to your terminal, which over a slow connection is before you see it.
+At the menu, Esc quits, even if a letter follows at once.
 
 Until an edit is saved, a copy of it is kept in `exclusions-….txt`, in $TMPDIR or else /tmp. If you
 quit, press Ctrl-C or lose the terminal, it's still there. No other run changes or removes it.
@@ -183,8 +184,8 @@ That and other tests cover what the proofs leave out:
 - That the copy of an edit is in the temporary folder, and outlives a run that's stopped.
 - That each run's copy has a name of its own, so that other runs leave it alone, whether they come
   later or at the same time. The name has 64 random bits, and isn't checked against the folder.
-- That the menu's labels and keys, and typed answers, pick the choices that they should, and that
-  keys pressed before the menu appears are ignored.
+- That the menu's labels and keys, and typed answers, pick the choices that they should. That keys
+  pressed before the menu appears are ignored, and that nothing is saved after Esc.
 - That a saved file reads back with the same axes and rules.
 - That a save is all or nothing in a crash, and that the comparison refuses it if the file changed.
   Two runs of this tool take turns, but another program's write in the instant between the

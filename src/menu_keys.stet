@@ -1,7 +1,10 @@
-// Stands between a menu and the terminal, and keeps back the keys that mustn't answer it.
+// Stands between a menu and the terminal. By itself, the menu would take keys that were pressed
+// before it appeared, and would ignore an Esc with another key right behind it, as an Alt key.
 import screen_io { ScreenIo }
+import system
 import tasks
 import extra/prompt
+import extra/tui
 
 const ctrl_c = 3
 
@@ -12,17 +15,6 @@ const quiet_time = 100ms
 pub fn select(edit menu: prompt.Menu) -> Size? {
   with Keys = KeyState {}, ScreenIo = KeyFilter {} { menu.select() }
 }
-
-type Stage = not_drawn | drawn | quit
-
-// The menu's tasks share this. It's apart from KeyFilter, since a shared provider can't wait.
-shared port Keys = KeyState { stage, set_stage }
-
-type KeyState { current: Stage = :not_drawn }
-
-fn KeyState.stage(self) -> Stage { @current }
-
-fn KeyState.set_stage(edit self, stage: Stage) { @current = stage }
 
 type KeyFilter {}
 
@@ -37,7 +29,7 @@ KeyFilter is ScreenIo {
   fn read(self, max_bytes: Size) -> ScreenIo.read {
     match Keys.stage() {
       :not_drawn => :timed_out  // The menu looks for keys before it first draws.
-      :drawn => ScreenIo.read(max_bytes)
+      :drawn => read_until_escape(max_bytes)
       :quit => :closed
     }
   }
@@ -48,5 +40,65 @@ fn drop_early_keys() -> Stage {
   loop {
     :bytes(early) = tasks.limit_waits(quiet_time, () => ScreenIo.read(4096)) else return :drawn
     if early.has(ctrl_c) { return :quit }
+  }
+}
+
+// The input ends at Esc, so the menu never gets what's behind it.
+fn read_until_escape(max_bytes: Size) -> ScreenIo.read {
+  input = tasks.limit_waits(Keys.time_to_finish_key(), () => ScreenIo.read(max_bytes))
+  if input is :bytes(bytes) {
+    Keys.add(bytes, Clock.monotonic())
+  } else {
+    Keys.pause(Clock.monotonic())
+  }
+
+  if Keys.stage() is :quit { :closed } else { input }
+}
+
+type Stage = not_drawn | drawn | quit
+
+// The menu's tasks share this. It's apart from KeyFilter, since a shared provider can't wait.
+shared port Keys = KeyState { stage, set_stage, time_to_finish_key, add, pause }
+
+type KeyState {
+  current: Stage = :not_drawn,
+  parser: tui.InputParser = tui.InputParser.new(system.no_limit),
+  last_input: MonotonicTime? = none,
+}
+
+fn KeyState.stage(self) -> Stage { @current }
+
+fn KeyState.set_stage(edit self, stage: Stage) { @current = stage }
+
+// An arrow is sent as Esc and more bytes, so only a pause can tell the two apart.
+fn KeyState.time_to_finish_key(self) -> Duration { @parser.next_timeout() else forever }
+
+fn KeyState.add(edit self, bytes: [u8], now: MonotonicTime) {
+  @last_input = now
+  @parser.push(bytes)
+  @quit_at_escape()
+}
+
+fn KeyState.pause(edit self, now: MonotonicTime) {
+  if @last_input is some(since) and now - since >= @time_to_finish_key() {
+    @parser.flush()
+    @quit_at_escape()
+  }
+}
+
+fn KeyState.quit_at_escape(edit self) {
+  while @parser.next_without_alt() is some(event) {
+    if is_escape(event) { @current = :quit }
+  }
+}
+
+// Esc and a character such as O can begin a sequence. If no more comes, they're read as an Alt key,
+// and if the rest names no key, as unknown. Only an unknown one with [ is taken for the terminal's.
+fn is_escape(event: tui.Event) -> Bool {
+  match event {
+    :key(:escape, _) => true
+    :key(:char(_), held) => held.has_alt
+    :unknown(bytes) => bytes.starts_with("\u{1b}") and not bytes.starts_with("\u{1b}[")
+    else => false
   }
 }
