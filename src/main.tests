@@ -541,10 +541,20 @@ test "a file that isn't a matrix is refused" with scenarios {
   })
 }
 
+// In every mode, with an answer waiting.
+fn expect_refusal(text: Str, message: Str) {
+  write_file("matrix", text)
+  for command in ["matrix", "matrix --jobs", "matrix --check"] {
+    expect run_command(command, input: "a\n")
+      == CommandResult { exit_code: 2, stderr: "exclusions: {message}\n" }
+    expect read_file("shown1") is none
+    expect read_file("matrix") == text
+  }
+}
+
 test "an axis with no values is refused before anything is printed or edited" with scenarios {
   with_tool(() => {
     hint = " (a # after a space begins a comment)"
-    command = each("matrix", "matrix --jobs", "matrix --check")
     for (text, message) in [
       (
         "os: linux, macos\ncolor: #fff, #000\n[exclude]\nos=macos\n",
@@ -557,11 +567,28 @@ test "an axis with no values is refused before anything is printed or edited" wi
       ),
       ("os: linux, macos\ngpu:\n[exclude]\ngpu=a100\n", `line 2: the axis "gpu" has no values`),
     ] {
-      write_file("matrix", text)
-      expect run_command(command, input: "a\n")
-        == CommandResult { exit_code: 2, stderr: "exclusions: {message}\n" }
-      expect read_file("shown1") is none
-      expect read_file("matrix") == text
+      expect_refusal(text, message)
+    }
+  })
+}
+
+test "a list that's pasted from YAML is refused" with scenarios {
+  with_tool(() => {
+    fault = "has its values in brackets (leave out the [ and ])"
+    expect_refusal("os: [ubuntu, windows]\nnode: [20, 22]\n", "line 1: the axis \"os\" {fault}")
+    expect_refusal(
+      "os: linux, macos\nnode: [ 20 ]  # from ci.yml\n[exclude]\nos=beos\n",
+      "line 2: the axis \"node\" {fault}",
+    )
+  })
+}
+
+test "other brackets are part of a value" with scenarios {
+  with_tool(() => {
+    head = "pkg: app[gpu], app[cpu]\ntag: [old], new\n[exclude]\n"
+    write_file("matrix", "{head}pkg=app[gpu], tag=[old]\n")
+    expect run_command("matrix --jobs") == CommandResult {
+      stdout: "pkg=app[gpu], tag=new\npkg=app[cpu], tag=[old]\npkg=app[cpu], tag=new\n",
     }
   })
 }
