@@ -14,6 +14,7 @@ pub type MatrixFile {
   line_ending: Text,
 }
   claim is_unambiguous(@axes)
+  claim every axis in @axes { not syntax.are_in_brackets(axis.values) }
   claim any job: Job { is_job(@axes, job) }  // Only its rules can leave a file with no jobs.
   claim @line_ending == "\n" or @line_ending == "\r\n"
 

@@ -34,11 +34,20 @@ table Name | text: Str {
   sharp    | "c#"
 }
 
-table Values | text: Str   | count: Int {
-  missing    | ""          | 0
-  one        | " none"     | 1
-  hash       | "#"         | 1
-  colors     | "#fff,#000" | 2
+table Values | text: Str       | count: Int | is_in_brackets: Bool {
+  missing    | ""              | 0          | false
+  one        | " none"         | 1          | false
+  hash       | "#"             | 1          | false
+  colors     | "#fff,#000"     | 2          | false
+  opened     | " [old], new"   | 2          | false
+  closed     | "a[x], b[y]"    | 2          | false
+  inner      | " a, [b], c"    | 3          | false
+  bracket    | "["             | 1          | false
+  list       | " [a, b]"       | 2          | true
+  single     | "[ 20 ]"        | 1          | true
+  empty_list | " []"           | 1          | true
+  two_lists  | " [a], [b]"     | 2          | true
+  bad_list   | " [a, , b, b,]" | 5          | true
 }
 
 table Ending | text: Str     | is_comment: Bool {
@@ -46,6 +55,7 @@ table Ending | text: Str     | is_comment: Bool {
   spaces     | " \t "        | false
   colors     | " #fff, #000" | true
   tab_hash   | "\t#"         | true
+  link       | " # [1]"      | true
 }
 
 data AxisLine { name: Name, values: Values, ending: Ending }
@@ -58,6 +68,11 @@ fn first_fault(lines: [AxisLine]) -> Text? {
       return "line {at + 1}: the axis \"{line.name.text}\" has no values{hint}"
     }
 
+    if line.values.is_in_brackets {
+      return "line {at + 1}: the axis \"{line.name.text}\" has its values in brackets"
+        + " (leave out the [ and ])"
+    }
+
     if lines[..at].any(earlier => earlier.name == line.name) {
       return "line {at + 1}: there's already an axis \"{line.name.text}\""
     }
@@ -66,7 +81,7 @@ fn first_fault(lines: [AxisLine]) -> Text? {
   none
 }
 
-test "a file has values on every axis, or else its first bad line is named" (
+test "a file has a plain list of values on every axis, or else its first bad line is named" (
   lines: AxisLines,
   has_cr_lf: Bool,
 ) {

@@ -71,10 +71,15 @@ pub spec fn declares(line: Str, axis: Axis) -> Bool {
     and are_items(listed, axis.values)
 }
 
+// They look like what splitting YAML's [a, b] at its commas would leave.
+pub spec fn are_in_brackets(values: [Text]) -> Bool {
+  values.size > 0 and values[0].starts_with("[") and values[values.size - 1].ends_with("]")
+}
+
 // Reads a line such as "os: linux, macos".
 pub fn parse_axis(line: Str) -> Axis {
   claim if succeeds { declares(line, result) and has_distinct_values(result) }
-  claim if succeeds { not result.values.is_empty() }
+  claim if succeeds { not result.values.is_empty() and not are_in_brackets(result.values) }
 
   (label, some(listed)) = without_comment(line).cut(':') else fail AxisError.malformed
   name = label.trim()
