@@ -55,11 +55,13 @@
 - Names and values are compared exactly, apart from spaces around them. They can't be empty or have
   a comma or a control character, and an axis's name can't have `=` or `:`.
 - A byte order mark is dropped only at the start of the file, and not from a name or a value below.
-- A file with no axes, with an axis that has no values, or with an axis or a value listed twice, is
-  refused before the editor opens or any rule is read. A bad rule in the file isn't, so that it can
-  be mended. An axis with one value is good, and so are rules that remove every job.
-- The first bad line is named. If it repeats an axis and also has no values, it's said to have no
-  values. If it has no values and has a comment, the message says how a comment begins.
+- A file with no axes, with an axis that has no values or has them in brackets, or with an axis or a
+  value listed twice, is refused before the editor opens or any rule is read. A bad rule in the file
+  isn't, so that it can be mended. An axis with one value is good, and so are rules that remove
+  every job.
+- The first bad line is named. If it has no values, or has them in brackets, that's what is said,
+  even if it also repeats an axis or has a bad value. If it has no values and has a comment, the
+  message says how a comment begins.
 - While any rule is rejected, only the rejections are reported, and accepting isn't offered.
 - The editor reopens with the last edit, and with the last findings below it. The program's own
   lines begin with a marker, and every line that does is dropped, even a newly typed one. The marker

@@ -54,6 +54,10 @@ follows its colon is a comment. If a value begins with `#`, put no space before 
 
     color:#fff,#000
 
+The file is also refused if an axis's first value begins with `[` and its last ends with `]`, as in
+YAML's `os: [ubuntu, windows]` or `node: [20]`. Leave out the `[` and `]`. Other brackets are part
+of a value, as in `pkg: app[gpu], app[cpu]`.
+
 The whole matrix is expanded in memory. With a million jobs and 200 rules, a report or a check takes
 a second or two, even if the rules overlap heavily. That needs about 250 MB with six axes, and 800
 MB with twenty. The time grows with the jobs times the rules, so 10,000 rules take about half a
@@ -120,6 +124,7 @@ each option does its own job, prints nothing more and exits with the right code 
 Reading:
 - Each line above `[exclude]` that isn't blank or a comment gives one axis, with all of the values
   that come before any comment. No axis is there twice, and no axis has a value twice.
+- No axis has its values in brackets.
 - There's at least one job before the rules are applied.
 - Each line below `[exclude]` that isn't blank or a comment gives one rule, with just the conditions
   written on it.

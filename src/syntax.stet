@@ -46,6 +46,7 @@ pub type AxisError =
   | malformed
   | bad_name
   | no_values(name: Text, has_comment: Bool)
+  | in_brackets(name: Text)
   | empty_value
   | repeated_value(Text)
   | unprintable
@@ -58,6 +59,7 @@ pub fn AxisError.message(self) -> Text {
       hint = if is_commented { " (a # after a space begins a comment)" } else { "" }
       "the axis \"{name}\" has no values{hint}"
     }
+    :in_brackets(name) => "the axis \"{name}\" has its values in brackets (leave out the [ and ])"
     :empty_value => "a value is missing beside a comma"
     :repeated_value(value) => "the value \"{value}\" is listed twice"
     :unprintable => "a name or a value has a control character"
@@ -79,7 +81,9 @@ pub spec fn are_in_brackets(values: [Text]) -> Bool {
 // Reads a line such as "os: linux, macos".
 pub fn parse_axis(line: Str) -> Axis {
   claim if succeeds { declares(line, result) and has_distinct_values(result) }
-  claim if succeeds { not result.values.is_empty() and not are_in_brackets(result.values) }
+  claim if succeeds {
+    not result.values.is_empty() and not are_in_brackets(result.values)
+  }
 
   (label, some(listed)) = without_comment(line).cut(':') else fail AxisError.malformed
   name = label.trim()
@@ -88,6 +92,9 @@ pub fn parse_axis(line: Str) -> Axis {
 
   values = items_of(listed)
   if values.is_empty() { fail AxisError.no_values(name, has_comment(line)) }
+  if values[0].starts_with("[") and values[values.size - 1].ends_with("]") {
+    fail AxisError.in_brackets(name)
+  }
 
   var seen = Set<Text>()
   for value in values {
