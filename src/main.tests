@@ -593,6 +593,22 @@ test "other brackets are part of a value" with scenarios {
   })
 }
 
+fn on_off_axes(count: Size) -> Text { List.filled_by(count, at => "f{at + 1}: on, off\n").join("") }
+
+test "a matrix with too many jobs is refused, after a bad axis and before a bad rule"
+    with scenarios {
+  with_tool(() => {
+    too_many = "the matrix has more than 2000000 jobs"
+    expect_refusal("{on_off_axes(21)}[exclude]\nf1=on\n", too_many)
+    expect_refusal("{on_off_axes(64)}[exclude]\nf1=maybe\n", too_many)
+    expect_refusal("{on_off_axes(64)}gpu:\n", `line 65: the axis "gpu" has no values`)
+    expect_refusal(
+      "os: linux, macos\nnode: [ 20 ]  # from ci.yml\n{on_off_axes(21)}[exclude]\nos=beos\n",
+      `line 2: the axis "node" has its values in brackets (leave out the [ and ])`,
+    )
+  })
+}
+
 test "a value can begin with #, and one value is enough" with scenarios {
   with_tool(() => {
     head = "os: linux, macos\ncolor:#fff,#000\ngpu: none  # for now\n[exclude]\n"

@@ -77,3 +77,27 @@ printf 'delete\naccept\n' | VISUAL=true timeout 30 "$PROGRAM" marked | grep -v '
 grep -qx 'Redundant rules: 99' report
 diff expected marked
 timeout 30 "$PROGRAM" --check marked > checked
+
+# Exactly 2,000,000 jobs are good.
+{
+  for axis in a b c d e f; do echo "$axis: 0, 1, 2, 3, 4, 5, 6, 7, 8, 9"; done
+  printf 'g: on, off\n[exclude]\ng=off\n'
+} > largest
+
+"$PROGRAM" largest --check > checked
+diff - checked <<END
+Dead rules: 0
+Covered rules: 0
+Redundant rules: 0
+Remaining jobs: 1000000 of 2000000
+END
+
+# More are refused at once, however many axes there are.
+for count in 21 200000; do
+  seq "$count" | sed 's/.*/f&: on, off/' > huge
+  code=0
+  timeout 10 "$PROGRAM" huge --check > checked 2> error || code=$?
+  [ "$code" = 2 ]
+  [ ! -s checked ]
+  echo 'exclusions: the matrix has more than 2000000 jobs' | diff - error
+done
