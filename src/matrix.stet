@@ -22,9 +22,16 @@ pub type Matrix { pub readonly axes: List<Axis>, pub readonly jobs: List<Job> }
   // The jobs are the full product, and each is there once.
   claim every job: Job { @jobs.has(job) == is_job(@axes, job) }
   claim has_no_repeats(@jobs)
+  claim @jobs.size == job_count(@axes)
 
 pub spec fn is_job(axes: [Axis], job: [Int]) -> Bool {
   job.size == axes.size and every at in 0..axes.size { 0 <= job[at] < axes[at].values.size }
+}
+
+// The size of the full product.
+pub spec fn job_count(axes: [Axis]) -> Int {
+  last = axes.last() else return 1
+  job_count(axes[..axes.size - 1]) * last.values.size
 }
 
 // The first value of each axis makes one.
@@ -49,6 +56,7 @@ pub fn Matrix.new(take axes: List<Axis>) -> Matrix {
   for at, axis in axes {
     // The jobs are the full product of the axes so far, and each is there once.
     invariant has_no_repeats(jobs) and every job: Job { jobs.has(job) == is_job(axes[..at], job) }
+    invariant jobs.size == job_count(axes[..at])
 
     jobs = crossed(jobs, axis.values.size)
   }
@@ -65,6 +73,7 @@ spec fn extends(job: [Int], shorter: [Job], value_count: Int) -> Bool {
 fn crossed(jobs: [Job], value_count: Size) -> List<Job> {
   claim every job: Job { result.has(job) == extends(job, jobs, value_count) }
   claim if has_no_repeats(jobs) { has_no_repeats(result) }
+  claim result.size == jobs.size * value_count
 
   var longer = List<Job>()
   for at, job in jobs {

@@ -1,5 +1,5 @@
 // A matrix file: the axes, then the line [exclude], then the exclusions.
-import ./matrix { Axis, Job, is_job, is_unambiguous }
+import ./matrix { Axis, Job, is_job, is_unambiguous, job_count }
 import ./syntax
 
 const divider = "[exclude]"
@@ -16,6 +16,7 @@ pub type MatrixFile {
   claim is_unambiguous(@axes)
   claim every axis in @axes { not syntax.are_in_brackets(axis.values) }
   claim any job: Job { is_job(@axes, job) }  // Only its rules can leave a file with no jobs.
+  claim job_count(@axes) <= 2_000_000
   claim @line_ending == "\n" or @line_ending == "\r\n"
 
 pub type FormatError = bad_axis(Int, syntax.AxisError) | repeated_axis(Int, Text) | no_axes
@@ -113,6 +114,12 @@ fn parse_axes(lines: [Str]) -> List<Axis> {
   claim if succeeds {
     any job: Job { is_job(result, job) }
   }
+
+  claim if succeeds {
+    every axis in result { not syntax.are_in_brackets(axis.values) }
+  }
+
+  claim if succeeds { job_count(result) <= 2_000_000 }
 
   var axes = List<Axis>()
   for at, line in lines {

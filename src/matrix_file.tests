@@ -97,6 +97,40 @@ test "a file has a plain list of values on every axis, or else its first bad lin
   expect file.axes.map(axis => axis.values.size) == lines.map(line => line.values.count)
 }
 
+type ValueCount = Int where 1 <= it <= 200
+
+fn axes_of(value_counts: [Int]) -> Text {
+  List
+    .filled_by(value_counts.size, at => {
+      "a{at}: {List.filled_by(value_counts[at], value => "{value}").join(", ")}\n"
+    })
+    .join("")
+}
+
+fn expect_limit(value_counts: [Int]) {
+  var jobs = 1.0
+  for count in value_counts { jobs *= F64(count) }
+  _ = parse(axes_of(value_counts)) catch error {
+    expect jobs > 2_000_000.0 and error.message() == "the matrix has more than 2000000 jobs"
+    return
+  }
+
+  expect jobs <= 2_000_000.0
+}
+
+test "a file is refused exactly when it has more than 2,000,000 jobs" (
+  first: ValueCount,
+  rest: List<ValueCount>,
+) {
+  expect_limit([first] + rest)
+}
+
+test "that holds at the limit, and where the product doesn't fit in 64 bits" {
+  expect_limit([125, 128, 125, 1])
+  expect_limit([1, 3, 666_667])
+  expect_limit(List.filled(each(20, 21, 63, 64, 65), 2))
+}
+
 test "whatever a damaged file gives, saving it keeps its axes" (position: u16, new_byte: u8?) {
   var bytes = copy "# CI\nos: é, b # two\r\narch: x\n[exclude]\nos=b, arch=x\n".bytes
   at = Int(position) % bytes.size
