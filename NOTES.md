@@ -20,7 +20,7 @@
 7. A save never alters the axes, and is refused if somebody else changed the file while I was
    editing. There's no lock against other programs, so that has the limit which README.md gives.
 8. Once the report on an edit has begun, no way of ending the run loses that edit.
-9. A file that isn't refused has at least one job before its rules are applied.
+9. A file that isn't refused has from 1 to 2,000,000 jobs before its rules are applied.
 10. A run never changes or removes the copy of an edit that another run kept.
 11. Once the needless rules are deleted, every unmarked rule matters: deleting any one of them would
     bring a job back.
@@ -62,6 +62,8 @@
 - The first bad line is named. If it has no values, or has them in brackets, that's what is said,
   even if it also repeats an axis or has a bad value. If it has no values and has a comment, the
   message says how a comment begins.
+- A bad axis is named before a matrix is refused for its size, and that comes before any rule is
+  rejected.
 - While any rule is rejected, only the rejections are reported, and accepting isn't offered.
 - The editor reopens with the last edit, and with the last findings below it. The program's own
   lines begin with a marker, and every line that does is dropped, even a newly typed one. The marker

@@ -58,10 +58,11 @@ The file is also refused if an axis's first value begins with `[` and its last e
 YAML's `os: [ubuntu, windows]` or `node: [20]`. Leave out the `[` and `]`. Other brackets are part
 of a value, as in `pkg: app[gpu], app[cpu]`.
 
-The whole matrix is expanded in memory. With a million jobs and 200 rules, a report or a check takes
-a second or two, even if the rules overlap heavily. That needs about 250 MB with six axes, and 800
-MB with twenty. The time grows with the jobs times the rules, so 10,000 rules take about half a
-minute.
+The whole matrix is expanded in memory, so a file is refused if its full product has more than
+2,000,000 jobs, however many the rules would remove. With a million jobs and 200 rules, a report or
+a check takes a second or two, even if the rules overlap heavily. That needs about 250 MB with six
+axes, and 800 MB with twenty, and each further axis needs more, even if it has one value. The time
+grows with the jobs times the rules, so 10,000 rules take about half a minute.
 
 ## Redundant rules
 With the dead and covered rules set aside, the rest are tried from the last line up. An unmarked
@@ -125,7 +126,7 @@ Reading:
 - Each line above `[exclude]` that isn't blank or a comment gives one axis, with all of the values
   that come before any comment. No axis is there twice, and no axis has a value twice.
 - No axis has its values in brackets.
-- There's at least one job before the rules are applied.
+- There are from 1 to 2,000,000 jobs before the rules are applied.
 - Each line below `[exclude]` that isn't blank or a comment gives one rule, with just the conditions
   written on it.
 - A rule is marked exactly when the comment on its line is `keep`, or begins with `keep:`.
@@ -184,7 +185,7 @@ That and other tests cover what the proofs leave out:
   and rejections.
 - That `--check` chooses the check, prints its findings with the file's own line numbers, fails on a
   refused file, and can't be given with `--jobs`.
-- The time that a million jobs take.
+- The time that a million jobs take, and that a matrix with too many is refused at once.
 - The wording of rejections and errors, the exit codes, and printing the edits that weren't saved.
 - That the copy of an edit is in the temporary folder, and outlives a run that's stopped.
 - That each run's copy has a name of its own, so that other runs leave it alone, whether they come

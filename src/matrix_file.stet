@@ -3,6 +3,7 @@ import ./matrix { Axis, Job, is_job, is_unambiguous, job_count }
 import ./syntax
 
 const divider = "[exclude]"
+const max_jobs = 2_000_000
 
 // The exclusions are kept as lines and not as rules, so that a file with a bad rule can be opened
 // and mended, and so that comments survive.
@@ -19,13 +20,18 @@ pub type MatrixFile {
   claim job_count(@axes) <= 2_000_000
   claim @line_ending == "\n" or @line_ending == "\r\n"
 
-pub type FormatError = bad_axis(Int, syntax.AxisError) | repeated_axis(Int, Text) | no_axes
+pub type FormatError =
+  | bad_axis(Int, syntax.AxisError)
+  | repeated_axis(Int, Text)
+  | no_axes
+  | too_many_jobs
 
 pub fn FormatError.message(self) -> Text {
   match self {
     :bad_axis(line_number, error) => "line {line_number}: {error.message()}"
     :repeated_axis(line_number, name) => "line {line_number}: there's already an axis \"{name}\""
     :no_axes => "there are no axes"
+    :too_many_jobs => "the matrix has more than {max_jobs} jobs"
   }
 }
 
@@ -121,22 +127,36 @@ fn parse_axes(lines: [Str]) -> List<Axis> {
 
   claim if succeeds { job_count(result) <= 2_000_000 }
 
-  var axes = List<Axis>()
+  var axes = List<Axis>(), names = Set<Text>()
   for at, line in lines {
     invariant declare_all(lines[..at], axes) and is_unambiguous(axes)
+    invariant every axis in axes { names.has(axis.name) }
 
     if syntax.without_comment(line).is_empty() { continue }
     axis = syntax.parse_axis(line) catch error { fail FormatError.bad_axis(at + 1, error) }
-    if axes.any(earlier => earlier.name == axis.name) {
-      fail FormatError.repeated_axis(at + 1, axis.name)
-    }
-
+    if not names.add(axis.name) { fail FormatError.repeated_axis(at + 1, axis.name) }
     axes.push(axis)
   }
 
   if axes.is_empty() { fail FormatError.no_axes }
+  if has_too_many_jobs(axes) { fail FormatError.too_many_jobs }
   proof matrix.there_is_a_job(axes)
   axes
+}
+
+fn has_too_many_jobs(axes: [Axis]) -> Bool {
+  require axes.all(axis => not axis.values.is_empty())
+  claim result == (job_count(axes) > max_jobs)
+
+  // Counting stops just above the limit, since the whole product may not fit in any number.
+  var count = 1
+  for at, axis in axes {
+    invariant count >= 1 and count == min(job_count(axes[..at]), max_jobs + 1)
+
+    count = Int(min(i128(count) * i128(axis.values.size), max_jobs + 1))
+  }
+
+  count > max_jobs
 }
 
 pub fn MatrixFile.first_exclusion_line(self) -> Int { @head.count("\n") + 1 }
