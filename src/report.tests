@@ -66,6 +66,52 @@ test "a rule can't send escape sequences to the terminal" {
   expect report_on(["os=\u{1b}[2J"], 1, sample_axes()).all(line => not line.contains("\u{1b}"))
 }
 
+// What can stand between a rule's words, and how it's shown.
+table Gap  | text: Str  | shown: Str {
+  nothing  | ""         | ""
+  space    | " "        | " "
+  tab      | "\t"       | " "
+  tabs     | "\t \t"    | "   "
+  cr       | "\r"       | "\u{fffd}"
+  escape   | "\u{1b}"   | "\u{fffd}"
+  backward | "\u{202e}" | "\u{fffd}"
+}
+
+// Some gaps get a rule rejected. With none, there's a dead, a covered and a redundant one.
+fn gapped_rules(gaps: [Str]) -> List<Text> {
+  [
+    "node=18,{gaps[0]}node{gaps[1]}=20",
+    "arch{gaps[2]}=x64",
+    "arch={gaps[0]}arm64",
+    "arch=x64{gaps[1]},os=linux",
+    "os{gaps[2]}={gaps[1]}macos",
+  ]
+}
+
+test "wherever a rule is quoted, a tab is a space and other control characters are U+FFFD" (
+  gaps: [Gap; 3],
+) {
+  typed = gapped_rules(gaps.map(gap => gap.text))
+  shown = gapped_rules(gaps.map(gap => gap.shown))
+  quotes = report_on(typed, 0, sample_axes()).filter_map(line => line.cut_text("line ").1)
+  expect not quotes.is_empty()
+  for quote in quotes {
+    (number, some(rule)) = quote.cut_text(": ") else continue
+    expect rule == shown[number.to_int() else panic("it's a line's number")]
+  }
+}
+
+test "so they are where a rejection repeats a name or a value" {
+  gap = each(Gap.all)
+  expect report_on(["o{gap.text}s2=linux", "os=be{gap.text}os"], 1, sample_axes()) == [
+    "Rejected rules: 2",
+    "  line 1: o{gap.shown}s2=linux",
+    "    there's no axis \"o{gap.shown}s2\"",
+    "  line 2: os=be{gap.shown}os",
+    "    the axis \"os\" has no value \"be{gap.shown}os\"",
+  ]
+}
+
 fn expect_model_report(shape: [Int], lines: [WrittenLine]) {
   axes = model.axes(shape).map(((name, values)) => Axis { name, values })
   report = report_on(lines.map(line => line.text), 7, axes)
