@@ -71,6 +71,8 @@
 - A report's line numbers are those that the editor would reopen with. They differ from the ones
   that it closed with if the program's own lines were deleted, or a rule was typed above or below
   them. `--check` gives the file's own.
+- Wherever a rule or a part of one is quoted, each tab is shown as one space, and any other control
+  character as U+FFFD. My own lines keep their tabs, in the editor and in the file.
 - Bytes from the editor that aren't UTF-8 become U+FFFD, even in a comment that's saved.
 - A save follows a symbolic link and keeps the file's mode, but other hard links keep the old rules.
 - Changed exclusions are saved with CR LF if the axes have it, and `[exclude]` is added if it's

@@ -155,8 +155,8 @@ Deleting and checking, where a rule *matters* if deleting it alone would bring a
 Printing:
 - The report on an edit has the removed jobs and the dead, covered and redundant rules, with their
   counts, each "covered by" and "also removed by" line, and the number of jobs that remain. It has
-  nothing else, and quotes each rule from its own line. The line numbers, and what `--check` prints,
-  are only tested.
+  nothing else, and quotes each rule from its own line, with each tab as a space. The line numbers,
+  and what `--check` prints, are only tested.
 - If `--jobs` succeeds, its list has each remaining job once, and nothing else.
 
 Saving:

@@ -15,7 +15,7 @@ spec fn citation(listing: Listing, place: Int) -> [u8] {
   "line ".bytes
     + signed_decimal(listing.first_line + place)
     + ": "
-    + printf.replace_control_chars(written).bytes
+    + printf.replace_control_chars(written.replace("\t", " ")).bytes
 }
 
 fn Listing.cite(self, place: Size) -> Text {
@@ -24,7 +24,7 @@ fn Listing.cite(self, place: Size) -> Text {
   "line {@first_line + place}: {printable(syntax.without_comment(@lines[place]))}"
 }
 
-fn printable(text: Str) -> Text { printf.replace_control_chars(text) }
+fn printable(text: Str) -> Text { printf.replace_control_chars(text.replace("\t", " ")) }
 
 pub fn rejections(listing: Listing, rejected: Rejected) -> List<Text> {
   var lines: List<Text> = ["Rejected rules: {rejected.problems.size}"]
