@@ -6,7 +6,7 @@ unset VISUAL TMPDIR
 [ -w /var/tmp ] || { echo 'it needs a folder outside /tmp' > "$SKIP_FILE"; exit 0; }
 work=$(mktemp -d /tmp/links.XXXXXXXX)
 outside=$(mktemp -d /var/tmp/links.XXXXXXXX)
-trap 'rm -rf "$work" "$outside"' EXIT
+trap 'rm -rf "$work" "$work.m" "$outside"' EXIT
 
 printf 'os: linux, macos\n[exclude]\n' > original
 { cat original; echo os=macos; } > edited
@@ -23,3 +23,21 @@ expect_open() {
 ln -s "$outside/m" "$work/m"
 expect_open "$work/m"
 [ -L "$work/m" ]
+
+# So does every other way of getting there by links.
+ln -s "$outside/m" "$work.m"
+ln -s m "$work/twice"
+ln -s "../..$outside/m" "$work/relative"
+ln -s "$outside" "$work/folder"
+ln -s "$work/m" "$outside/back"
+for path in "$work.m" "$work/twice" "$work/relative" "$work/folder/m" "$work/folder/back"; do
+  expect_open "$path"
+  (mkdir -p "$work/temp" && export TMPDIR="$work/temp" && expect_open "$path")
+done
+
+# A link that I didn't name leads nowhere, even if it takes the place of the program's own draft.
+code=0
+echo accept | EDITOR="ln -sf $outside/m" "$PROGRAM" original > out 2> err || code=$?
+[ "$code" = 2 ]
+[ ! -s out ]
+rm -f "$(sed -n 's/^exclusions: "\(.*\)": access is denied$/\1/p' err)"
