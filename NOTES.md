@@ -75,6 +75,8 @@
   character as U+FFFD. My own lines keep their tabs, in the editor and in the file.
 - Bytes from the editor that aren't UTF-8 become U+FFFD, even in a comment that's saved.
 - A save follows a symbolic link and keeps the file's mode, but other hard links keep the old rules.
+- A link can't lead out of a folder in /tmp that's named like the program's own files there,
+  `tmp-*-*-*-*` or `exclusions-*.txt`, just as it can't lead out of $TMPDIR.
 - Changed exclusions are saved with CR LF if the axes have it, and `[exclude]` is added if it's
   missing. Accepting with no changes saves the same bytes.
 - The menu starts on "Accept and save" whenever that's offered, and shows what Enter will choose.

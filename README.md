@@ -22,6 +22,10 @@ At the menu, Esc quits, even if a letter follows at once.
 Until an edit is saved, a copy of it is kept in `exclusions-….txt`, in $TMPDIR or else /tmp. If you
 quit, press Ctrl-C or lose the terminal, it's still there. No other run changes or removes it.
 
+The matrix can be named through a symbolic link or a linked folder, and a save goes to the link's
+target. But if $TMPDIR is set, a link inside that folder can't lead out of it: you get "access is
+denied" and exit code 2. Name the target instead, as in `tmp/exclusions "$(realpath m)"`.
+
 ## The matrix file
 This is example.matrix:
 
@@ -188,6 +192,7 @@ That and other tests cover what the proofs leave out:
 - The time that a million jobs take, and that a matrix with too many is refused at once.
 - The wording of rejections and errors, the exit codes, and printing the edits that weren't saved.
 - That the copy of an edit is in the temporary folder, and outlives a run that's stopped.
+- That a link leads to the matrix, even from a folder in /tmp.
 - That each run's copy has a name of its own, so that other runs leave it alone, whether they come
   later or at the same time. The name has 64 random bits, and isn't checked against the folder.
 - That the menu's labels and keys, and typed answers, pick the choices that they should. That keys

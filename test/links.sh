@@ -41,3 +41,11 @@ echo accept | EDITOR="ln -sf $outside/m" "$PROGRAM" original > out 2> err || cod
 [ "$code" = 2 ]
 [ ! -s out ]
 rm -f "$(sed -n 's/^exclusions: "\(.*\)": access is denied$/\1/p' err)"
+
+# README.md's limit: a link can't lead out of $TMPDIR, and realpath is the way round that.
+export TMPDIR="$work"
+code=0
+"$PROGRAM" "$work/m" --jobs > out 2> err || code=$?
+[ "$code" = 2 ]
+grep -q 'access is denied$' err
+expect_open "$(realpath "$work/m")"
