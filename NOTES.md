@@ -1,11 +1,7 @@
 # Notes
 
 ## Open questions about the spec
-- Should `# keep` hide a dead rule? The ticket on marks gives a marked rule no entry in a report.
-  But SPEC.md and rule 2 say that a rule is reported dead exactly when it matches no job, and the
-  ticket doesn't name that rule. So a marked rule that's dead is still listed and counted under
-  `Dead rules`. It isn't needless: it's never deleted, and never makes `--check` fail or deleting be
-  offered. To hide it too, rule 2 and SPEC.md would have to say "an unmarked rule".
+None.
 
 ## Rules that must always hold
 1. The jobs that remain are exactly the full product, minus the jobs that at least one rule matches.

@@ -1100,7 +1100,6 @@ test "deleting leaves a marked rule alone, with its comment" with scenarios {
   })
 }
 
-// See the open question in NOTES.md.
 test "a marked rule that's dead is listed, but isn't needless" with scenarios {
   with_tool(() => {
     staying = "{three_axes}node=20, node=22  # keep\n"
