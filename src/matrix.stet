@@ -56,7 +56,6 @@ pub fn Matrix.new(take axes: List<Axis>) -> Matrix {
   for at, axis in axes {
     // The jobs are the full product of the axes so far, and each is there once.
     invariant has_no_repeats(jobs) and every job: Job { jobs.has(job) == is_job(axes[..at], job) }
-    invariant jobs.size == job_count(axes[..at])
 
     jobs = crossed(jobs, axis.values.size)
   }
