@@ -99,6 +99,9 @@ type PauseMs = Int where 0 <= it <= 120
 fn press_before_menu(process: HostProcess, presses: [(PauseMs, Key)]) {
   for (pause, key) in presses {
     _ = tasks.sleep(Duration.from_ms(pause))
+
+    // If the menu is due at this very instant, it goes first, since a tie isn't "before".
+    _ = tasks.sleep(0s)
     if has_menu(process) { return }
     process.type_text(key.text)
   }
@@ -115,6 +118,14 @@ test "whatever is pressed before the menu appears, it waits, and takes the later
 
     process.type_text("\u{1b}[B".repeat(Int(answer)) + "\r")
     expect_answer(process, answer)
+  })
+}
+
+test "an Enter is ignored up to the last moment before the menu appears" with scenarios {
+  scenarios.run(main, autostart: false, () => {
+    process = start_command("", has_terminal: true)
+    press_before_menu(process, [(each(95..=105), :enter)])
+    expect process.wait_for_exit(1m) is none and has_menu(process)
   })
 }
 
