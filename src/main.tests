@@ -1,28 +1,33 @@
 // These tests run the real main on a simulated machine.
 import tasks
 import server/scenarios {
-  CommandResult, HostProcess, becomes_true, check_all_or_nothing, main_host, read_file, run_command,
-  start_command, write_file,
+  CommandResult, HostProcess, becomes_true, check_all_or_nothing, main_host, read_file,
+  read_file_bytes, run_command, start_command, write_file,
 }
 import ./model { Line, Shape, WrittenLine }
 
-const axes = "os: linux, macos\narch: x64, arm64\n\n[exclude]\n"
-const three_axes = "os: linux, macos\nnode: 20, 22\narch: x64, arm64\n[exclude]\n"
-const original = "{axes}# no runners\nos=macos, arch=x64\n"
+// The heads of files, which are all that comes before the rules.
+const two_axis_head = "os: linux, macos\narch: x64, arm64\n\n[exclude]\n"
+const three_axis_head = "os: linux, macos\nnode: 20, 22\narch: x64, arm64\n[exclude]\n"
+
+const original = "{two_axis_head}# no runners\nos=macos, arch=x64\n"
 
 const short_question = "What next? [a] Accept and save  [e] Edit again  [q] Quit without saving\n"
 
 const long_question = "What next? [a] Accept and save  [e] Edit again  "
   + "[d] Delete the needless rules  [q] Quit without saving\n"
 
-fn with_tool(scene: fn()) {
+// Runs the scene on a machine that has the tool, the file `matrix`, and the fake editor below.
+fn with_tool(scene: fn()) { with_tool_and_editor(fake_editor, scene) }
+
+fn with_tool_and_editor(editor: concurrent fn() fails io.Error, scene: fn()) {
   scenarios.run(
     main,
     autostart: false,
     settings: ["EDITOR=fake"],
     files: [("matrix", original), ("/tmp/other", "")],
     other_programs: _ => {
-      fake_editor() catch _ { return 1 }
+      editor() catch _ { return 1 }
       0
     },
     scene,
@@ -75,7 +80,7 @@ test "the editor shows the axes above the rules, and accepting saves the edit" w
     expect shown(1).contains("#|   os: linux, macos\n#|   arch: x64, arm64\n")
     expect shown(1).ends_with("\n# no runners\nos=macos, arch=x64\n")
     expect read_file("matrix")
-      == "{axes}# slow\narch=arm64\nos=linux, arch=arm64\nos=linux, os=macos\n"
+      == "{two_axis_head}# slow\narch=arm64\nos=linux, arch=arm64\nos=linux, os=macos\n"
   })
 }
 
@@ -87,7 +92,7 @@ test "the editor reopens with the last edit and its findings, until it's accepte
     expect shown(2).contains("#|   line 9: os=linux\n") and shown(2).lines()[9 - 1] == "os=linux"
     expect shown(3).contains("\nos=macos\n#| Dead rules: 0\n#| Covered rules: 0\n")
     expect read_file("shown4") is none
-    expect read_file("matrix") == "{axes}os=macos\n"
+    expect read_file("matrix") == "{two_axis_head}os=macos\n"
   })
 }
 
@@ -104,7 +109,7 @@ test "the reopened editor shows a redundant rule, which can be accepted" with sc
       #| Remaining jobs: 0 of 4
 
       """)
-    expect read_file("matrix") == "{axes}{rules}"
+    expect read_file("matrix") == "{two_axis_head}{rules}"
   })
 }
 
@@ -220,11 +225,11 @@ test "an unknown axis or value can't be accepted" with scenarios {
 
 test "a bad rule that's already in the file can be mended" with scenarios {
   with_tool(() => {
-    write_file("matrix", "{axes}os=beos\n")
+    write_file("matrix", "{two_axis_head}os=beos\n")
     write_file("typed2", "os=linux\n")
     expect run_command("matrix", input: "e\na\n").exit_code == 0
     expect shown(2).contains("\nos=beos\n#| Rejected rules: 1\n")
-    expect read_file("matrix") == "{axes}os=linux\n"
+    expect read_file("matrix") == "{two_axis_head}os=linux\n"
   })
 }
 
@@ -239,7 +244,7 @@ test "accepting the same rules leaves the file's bytes alone" with scenarios {
 
 test "comments in the file that look like the program's own are kept" with scenarios {
   with_tool(() => {
-    commented = "{axes}#| os    | why        |\n#| macos | no runners |\nos=macos\n"
+    commented = "{two_axis_head}#| os    | why        |\n#| macos | no runners |\nos=macos\n"
     write_file("matrix", commented)
     expect run_command("matrix", input: "a\n").exit_code == 0
     expect read_file("matrix") == commented
@@ -264,7 +269,7 @@ test "whatever the comments are, the editor gives back the lines that were left 
 ) with scenarios {
   with_tool(() => {
     ending = if has_cr_lf { "\r\n" } else { "\n" }
-    var before = axes.replace("\n", ending)
+    var before = two_axis_head.replace("\n", ending)
     for pieces in comments {
       before.add("#{pieces.map(piece => piece.text).join("")}{ending}")
     }
@@ -328,7 +333,7 @@ test "keys that are pressed before the menu appears are ignored" with scenarios 
 
     process.type_text("\r")
     expect process.wait_for_exit(5s) == 0
-    expect read_file("matrix") == "{axes}os=linux\n"
+    expect read_file("matrix") == "{two_axis_head}os=linux\n"
   })
 }
 
@@ -449,7 +454,7 @@ test "of two maintainers at once, the second to accept overwrites nothing" with 
     second.type_text("\r")
     expect second.wait_for_exit(5s) == 2
     expect second.terminal_output().contains("# second")
-    expect read_file("matrix") == "{axes}os=linux\n"
+    expect read_file("matrix") == "{two_axis_head}os=linux\n"
   })
 }
 
@@ -462,7 +467,7 @@ test "if two maintainers accept in the same instant, just one is saved" with sce
 
     codes = processes.map(process => process.wait_for_exit(1m) else panic("it ends"))
     expect codes.sorted() == [0, 2]
-    expect read_file("matrix") == "{axes}{typed[codes.find(0) else panic("one is saved")]}"
+    expect read_file("matrix") == "{two_axis_head}{typed[codes.find(0) else panic("one is saved")]}"
     expect temp_files() == [typed[codes.find(2) else panic("one is refused")]]
   })
 }
@@ -487,18 +492,11 @@ fn replace_drafts(text: Str) {
 
 test "whatever fails, the file has the old rules or the new ones" with scenarios {
   // The faults hit the editor too, so it makes its change in one step.
-  scenarios.run(
-    main,
-    autostart: false,
-    settings: ["EDITOR=fake"],
-    files: [("matrix", original), ("/tmp/other", "")],
-    other_programs: _ => {
-      replace_drafts("os=linux\n") catch _ { return 1 }
-      0
-    },
+  with_tool_and_editor(
+    () => replace_drafts("os=linux\n"),
     () => {
       check_all_or_nothing("matrix", input: "a\n", ignored_files: ["/tmp"])
-      expect read_file("matrix") == "{axes}os=linux\n"
+      expect read_file("matrix") == "{two_axis_head}os=linux\n"
     },
   )
 }
@@ -513,7 +511,7 @@ test "the jobs that remain are printed" with scenarios {
 
 test "no jobs are printed if a rule is rejected" with scenarios {
   with_tool(() => {
-    write_file("matrix", "{axes}cpu=arm\n")
+    write_file("matrix", "{two_axis_head}cpu=arm\n")
     expect run_command("--jobs matrix") == CommandResult {
       exit_code: 1,
       stderr: "Rejected rules: 1\n  line 5: cpu=arm\n    there's no axis \"cpu\"\n",
@@ -521,35 +519,33 @@ test "no jobs are printed if a rule is rejected" with scenarios {
   })
 }
 
-test "a file that isn't a matrix is refused" with scenarios {
-  with_tool(() => {
-    write_file("twice", "os: a\nos: b\n")
-    write_file("binary", [0xff])
-    write_file("empty", "")
-    write_file("values", "# CI\nos: a, b, a\n")
-    write_file("undivided", "os: a\nos=a\n")
-    for (name, message) in [
-      ("absent", `"absent": no such file or folder`),
-      ("twice", `line 2: there's already an axis "os"`),
-      ("empty", "there are no axes"),
-      ("values", `line 2: the value "a" is listed twice`),
-      ("undivided", `line 2: expected an axis, as in "os: linux, macos", or the line [exclude]`),
-      ("binary", `"binary": it isn't UTF-8 text`),
-    ] {
-      expect run_command(name) == CommandResult { exit_code: 2, stderr: "exclusions: {message}\n" }
-    }
-  })
-}
-
 // In every mode, with an answer waiting.
-fn expect_refusal(text: Str, message: Str) {
-  write_file("matrix", text)
-  for command in ["matrix", "matrix --jobs", "matrix --check"] {
-    expect run_command(command, input: "a\n")
+fn expect_file_is_refused(name: Str, message: Str) {
+  for option in ["", " --jobs", " --check"] {
+    expect run_command(name + option, input: "a\n")
       == CommandResult { exit_code: 2, stderr: "exclusions: {message}\n" }
     expect read_file("shown1") is none
-    expect read_file("matrix") == text
   }
+}
+
+fn expect_refusal(contents: [u8], message: Str) {
+  write_file("matrix", contents)
+  expect_file_is_refused("matrix", message)
+  expect read_file_bytes("matrix") == contents
+}
+
+test "a file that isn't a matrix is refused" with scenarios {
+  with_tool(() => {
+    expect_file_is_refused("absent", `"absent": no such file or folder`)
+    expect_refusal([0xff], `"matrix": it isn't UTF-8 text`)
+    expect_refusal("", "there are no axes")
+    expect_refusal("os: a\nos: b\n", `line 2: there's already an axis "os"`)
+    expect_refusal("# CI\nos: a, b, a\n", `line 2: the value "a" is listed twice`)
+    expect_refusal(
+      "os: a\nos=a\n",
+      `line 2: expected an axis, as in "os: linux, macos", or the line [exclude]`,
+    )
+  })
 }
 
 test "an axis with no values is refused before anything is printed or edited" with scenarios {
@@ -645,7 +641,7 @@ fn checked(text: Str) -> CommandResult {
 
 test "--check passes a list whose rules all matter" with scenarios {
   with_tool(() => {
-    expect checked("{three_axes}os=macos, arch=x64\nos=macos, node=20\n") == CommandResult {
+    expect checked("{three_axis_head}os=macos, arch=x64\nos=macos, node=20\n") == CommandResult {
       stdout: """
         Dead rules: 0
         Covered rules: 0
@@ -660,7 +656,7 @@ test "--check passes a list whose rules all matter" with scenarios {
 test "--check fails on a redundant rule" with scenarios {
   with_tool(() => {
     rules = "os=macos, arch=x64\nnode=20, arch=arm64\nos=macos, node=20  # old\n"
-    expect checked(three_axes + rules) == CommandResult {
+    expect checked(three_axis_head + rules) == CommandResult {
       exit_code: 1,
       stdout: """
         Dead rules: 0
@@ -678,7 +674,7 @@ test "--check fails on a redundant rule" with scenarios {
 test "--check sets the later rules aside first" with scenarios {
   with_tool(() => {
     rules = "os=macos, node=20\nos=macos, arch=x64\nos=macos, node=22\nos=macos, arch=arm64\n"
-    expect checked(three_axes + rules) == CommandResult {
+    expect checked(three_axis_head + rules) == CommandResult {
       exit_code: 1,
       stdout: """
         Dead rules: 0
@@ -698,7 +694,7 @@ test "--check sets the later rules aside first" with scenarios {
 test "--check fails on dead and covered rules" with scenarios {
   with_tool(() => {
     rules = "os=macos, arch=x64\nos=macos, arch=arm64\nnode=20, node=22\nos=macos\n"
-    expect checked(three_axes + rules) == CommandResult {
+    expect checked(three_axis_head + rules) == CommandResult {
       exit_code: 1,
       stdout: """
         Dead rules: 1
@@ -776,11 +772,11 @@ test "each tab in a quoted rule is shown as a space" with scenarios {
 
 test "my own lines keep their tabs, in the editor and in the file" with scenarios {
   with_tool(() => {
-    write_file("matrix", three_axes)
+    write_file("matrix", three_axis_head)
     will_type([tabbed_rules])
     expect run_command("matrix", input: "e\na\n").exit_code == 0
     expect shown(2).contains("\n{tabbed_rules}#| Dead rules: 1\n#|   line 11: node=20,  node=22\n")
-    expect read_file("matrix") == three_axes + tabbed_rules
+    expect read_file("matrix") == three_axis_head + tabbed_rules
   })
 }
 
@@ -804,7 +800,7 @@ test "--check names a single line that shares a job" with scenarios {
 
 test "--check treats a rejected rule or a bad file as --jobs does" with scenarios {
   with_tool(() => {
-    ran = checked("{three_axes}os=macos\nos=macos, node=20\nnode=18\n")
+    ran = checked("{three_axis_head}os=macos\nos=macos, node=20\nnode=18\n")
     expect ran == CommandResult {
       exit_code: 1,
       stderr: "Rejected rules: 1\n  line 7: node=18\n    the axis \"node\" has no value \"18\"\n",
@@ -841,7 +837,7 @@ const old_rule = "os=macos, node=20  # old\n"
 test "deleting takes out the needless line, reports again, and saves on acceptance" with scenarios {
   with_tool(() => {
     ending = each("\n", "\r\n")
-    write_file("matrix", "{three_axes}{apple_rules}{old_rule}".replace("\n", ending))
+    write_file("matrix", "{three_axis_head}{apple_rules}{old_rule}".replace("\n", ending))
     ran = run_command("matrix", input: "d\na\n")
     same = """
       Removed jobs: 4
@@ -866,24 +862,24 @@ test "deleting takes out the needless line, reports again, and saves on acceptan
       """
     expect ran.stderr.starts_with(long_question)
     expect ran.stderr.ends_with("{short_question}Saved.\n")
-    expect read_file("matrix") == "{three_axes}{apple_rules}".replace("\n", ending)
+    expect read_file("matrix") == "{three_axis_head}{apple_rules}".replace("\n", ending)
     expect read_file("shown2") is none and temp_files().is_empty()
   })
 }
 
 test "quitting after a deletion leaves the file alone, and keeps a copy" with scenarios {
   with_tool(() => {
-    write_file("matrix", "{three_axes}{old_rule}{apple_rules}")
+    write_file("matrix", "{three_axis_head}{old_rule}{apple_rules}")
     ran = run_command("matrix", input: each("d\nq\n", "delete\n", "d\nd\ne\nq\n"))
     expect ran.exit_code == 1 and ran.stderr.ends_with("were:\n{apple_rules}Nothing was saved.\n")
-    expect read_file("matrix") == "{three_axes}{old_rule}{apple_rules}"
+    expect read_file("matrix") == "{three_axis_head}{old_rule}{apple_rules}"
     expect temp_files() == [apple_rules] and read_file(named_copy(ran.stderr)) == apple_rules
   })
 }
 
 test "the copy is up to date after a deletion that undoes the edit" with scenarios {
   with_tool(() => {
-    write_file("matrix", "{three_axes}{apple_rules}")
+    write_file("matrix", "{three_axis_head}{apple_rules}")
     will_type(["{apple_rules}{old_rule}"])
     expect run_command("matrix", input: "d\nq\n").exit_code == 1
     expect temp_files() == [apple_rules]
@@ -906,7 +902,7 @@ test "a deletion isn't offered if no rule is needless, or any is rejected" with 
 
 test "a deletion isn't saved over what another maintainer saved first" with scenarios {
   with_tool(() => {
-    write_file("matrix", "{three_axes}{apple_rules}{old_rule}")
+    write_file("matrix", "{three_axis_head}{apple_rules}{old_rule}")
     write_file("typed2", "os=linux\n")
     first = start_until_asked()
     second = start_until_asked()
@@ -916,7 +912,7 @@ test "a deletion isn't saved over what another maintainer saved first" with scen
     expect second.wait_for_exit(5s) == 0
     first.type_text("a\r")
     expect first.wait_for_exit(5s) == 2
-    expect read_file("matrix") == "{three_axes}os=linux\n"
+    expect read_file("matrix") == "{three_axis_head}os=linux\n"
     expect temp_files() == [apple_rules]
   })
 }
@@ -960,7 +956,10 @@ test "it does when some of them are marked" (pairs: model.CommentedPairs) with s
 
 test "a marked rule removes its jobs like any other" with scenarios {
   with_tool(() => {
-    write_file("matrix", "{three_axes}os=macos  # keep\nnode=20, arch=arm64  # keep: no build\n")
+    write_file(
+      "matrix",
+      "{three_axis_head}os=macos  # keep\nnode=20, arch=arm64  # keep: no build\n",
+    )
     expect run_command("matrix --jobs") == CommandResult {
       stdout: """
         os=linux, node=20, arch=x64
@@ -975,8 +974,8 @@ test "a marked rule removes its jobs like any other" with scenarios {
 test "a marked rule gets no entry, passes --check and isn't offered for deletion" with scenarios {
   with_tool(() => {
     text = each(
-      "{three_axes}os=macos, arch=x64\nnode=20, arch=arm64\nos=macos, node=20  # keep\n",
-      "{three_axes}os=macos\nos=macos, node=20  # keep: slow\nos=macos, node=20\t#keep  \n".replace(
+      "{three_axis_head}os=macos, arch=x64\nnode=20, arch=arm64\nos=macos, node=20  # keep\n",
+      "{three_axis_head}os=macos\nos=macos, node=20  # keep: slow\nos=macos, node=20\t#keep  \n".replace(
         "\n",
         "\r\n",
       ),
@@ -1001,7 +1000,7 @@ test "other comments mark nothing" with scenarios {
       os=macos, arch=arm64  # old # keep
 
       """
-    expect checked(three_axes + rules) == CommandResult {
+    expect checked(three_axis_head + rules) == CommandResult {
       exit_code: 1,
       stdout: """
         Dead rules: 0
@@ -1024,18 +1023,19 @@ test "other comments mark nothing" with scenarios {
 
 test "a marked rule covers an earlier one with the same conditions" with scenarios {
   with_tool(() => {
-    expect checked("{three_axes}os=macos, node=20\nnode=20, os=macos  # keep:\n") == CommandResult {
-      exit_code: 1,
-      stdout: """
-        Dead rules: 0
-        Covered rules: 1
-          line 5: os=macos, node=20
-            covered by line 6: node=20, os=macos
-        Redundant rules: 0
-        Remaining jobs: 6 of 8
+    expect checked("{three_axis_head}os=macos, node=20\nnode=20, os=macos  # keep:\n")
+      == CommandResult {
+        exit_code: 1,
+        stdout: """
+          Dead rules: 0
+          Covered rules: 1
+            line 5: os=macos, node=20
+              covered by line 6: node=20, os=macos
+          Redundant rules: 0
+          Remaining jobs: 6 of 8
 
-        """,
-    }
+          """,
+      }
   })
 }
 
@@ -1048,7 +1048,7 @@ test "later marked rules stay, and make earlier ones redundant" with scenarios {
       os=macos, arch=arm64  # keep
 
       """
-    expect checked(three_axes + rules) == CommandResult {
+    expect checked(three_axis_head + rules) == CommandResult {
       exit_code: 1,
       stdout: """
         Dead rules: 0
@@ -1074,7 +1074,7 @@ test "marked rules make a broader one redundant, which still covers another" wit
       os=macos, arch=arm64  # keep
 
       """
-    expect checked(three_axes + rules) == CommandResult {
+    expect checked(three_axis_head + rules) == CommandResult {
       exit_code: 1,
       stdout: """
         Dead rules: 0
@@ -1093,7 +1093,7 @@ test "marked rules make a broader one redundant, which still covers another" wit
 
 test "deleting leaves a marked rule alone, with its comment" with scenarios {
   with_tool(() => {
-    staying = "{three_axes}os=macos\nos=macos, node=20  # keep: slow\n"
+    staying = "{three_axis_head}os=macos\nos=macos, node=20  # keep: slow\n"
     write_file("matrix", "{staying}os=macos, node=22  # old\n")
     expect run_command("matrix", input: "d\na\n").exit_code == 0
     expect read_file("matrix") == staying
@@ -1102,7 +1102,7 @@ test "deleting leaves a marked rule alone, with its comment" with scenarios {
 
 test "a marked rule that's dead is listed, but isn't needless" with scenarios {
   with_tool(() => {
-    staying = "{three_axes}node=20, node=22  # keep\n"
+    staying = "{three_axis_head}node=20, node=22  # keep\n"
     expect checked(staying) == CommandResult {
       stdout: """
         Dead rules: 1
@@ -1124,14 +1124,14 @@ test "a marked rule that's dead is listed, but isn't needless" with scenarios {
 
 test "a marked rule with an unknown value fails --check, and can't be saved" with scenarios {
   with_tool(() => {
-    expect checked("{three_axes}node=18  # keep\n") == CommandResult {
+    expect checked("{three_axis_head}node=18  # keep\n") == CommandResult {
       exit_code: 1,
       stderr: "Rejected rules: 1\n  line 5: node=18\n    the axis \"node\" has no value \"18\"\n",
     }
 
-    write_file("matrix", three_axes)
+    write_file("matrix", three_axis_head)
     will_type(["node=18  # keep\n"])
     expect run_command("matrix", input: "a\n").exit_code == 1
-    expect read_file("matrix") == three_axes
+    expect read_file("matrix") == three_axis_head
   })
 }
