@@ -1,4 +1,5 @@
-// These tests run the real main on a simulated machine.
+// The set-up that runs the real main on a simulated machine. The tests that use it are in
+// end_to_end/, which has a file for each subject.
 import tasks
 import server/scenarios {
   CommandResult, HostProcess, becomes_true, check_all_or_nothing, main_host, read_file,
@@ -7,20 +8,21 @@ import server/scenarios {
 import ./model { Line, Shape, WrittenLine }
 
 // The heads of files, which are all that comes before the rules.
-const two_axis_head = "os: linux, macos\narch: x64, arm64\n\n[exclude]\n"
-const three_axis_head = "os: linux, macos\nnode: 20, 22\narch: x64, arm64\n[exclude]\n"
+pub const two_axis_head = "os: linux, macos\narch: x64, arm64\n\n[exclude]\n"
+pub const three_axis_head = "os: linux, macos\nnode: 20, 22\narch: x64, arm64\n[exclude]\n"
 
-const original = "{two_axis_head}# no runners\nos=macos, arch=x64\n"
+pub const original = "{two_axis_head}# no runners\nos=macos, arch=x64\n"
 
-const short_question = "What next? [a] Accept and save  [e] Edit again  [q] Quit without saving\n"
+pub const short_question =
+  "What next? [a] Accept and save  [e] Edit again  [q] Quit without saving\n"
 
-const long_question = "What next? [a] Accept and save  [e] Edit again  "
+pub const long_question = "What next? [a] Accept and save  [e] Edit again  "
   + "[d] Delete the needless rules  [q] Quit without saving\n"
 
 // Runs the scene on a machine that has the tool, the file `matrix`, and the fake editor below.
-fn with_tool(scene: fn()) { with_tool_and_editor(fake_editor, scene) }
+pub fn with_tool(scene: fn()) { with_tool_and_editor(fake_editor, scene) }
 
-fn with_tool_and_editor(editor: concurrent fn() fails io.Error, scene: fn()) {
+pub fn with_tool_and_editor(editor: concurrent fn() fails io.Error, scene: fn()) {
   scenarios.run(
     main,
     autostart: false,
@@ -45,72 +47,42 @@ fn fake_editor() {
   if io.exists("./typed{round}") { io.save("/tmp/{name}", io.read("./typed{round}")) }
 }
 
-fn will_type(rounds: [Str]) {
+pub fn will_type(rounds: [Str]) {
   for at, typed in rounds { write_file("typed{at + 1}", typed) }
 }
 
-fn shown(round: Int) -> Text {
+pub fn shown(round: Int) -> Text {
   read_file("shown{round}") else panic("the editor didn't open")
 }
 
-test "the editor shows the axes above the rules, and accepting saves the edit" with scenarios {
-  with_tool(() => {
-    will_type(["# slow\narch=arm64\nos=linux, arch=arm64\nos=linux, os=macos\n"])
-    ran = run_command("matrix", input: "a\n")
-    (notice, some(asked)) = ran.stderr.cut('\n') else panic("nothing is asked")
-    expect notice.starts_with("Until it's saved, your edit is kept in /tmp/exclusions-")
-    expect temp_files().is_empty()
-    expect CommandResult { ..ran, stderr: asked } == CommandResult {
-      stdout: """
-        Removed jobs: 2
-          os=linux, arch=arm64
-          os=macos, arch=arm64
-        Dead rules: 1
-          line 11: os=linux, os=macos
-        Covered rules: 1
-          line 10: os=linux, arch=arm64
-            covered by line 9: arch=arm64
-        Redundant rules: 0
-        Remaining jobs: 2 of 4
-
-        """,
-      stderr: "{long_question}Saved.\n",
-    }
-
-    expect shown(1).contains("#|   os: linux, macos\n#|   arch: x64, arm64\n")
-    expect shown(1).ends_with("\n# no runners\nos=macos, arch=x64\n")
-    expect read_file("matrix")
-      == "{two_axis_head}# slow\narch=arm64\nos=linux, arch=arm64\nos=linux, os=macos\n"
-  })
+// Starts a run on a terminal, and waits for its menu.
+pub fn start_until_asked() -> HostProcess {
+  process = start_command("matrix", has_terminal: true)
+  expect becomes_true(5s, () => process.terminal_output().contains("Accept and save"))
+  process
 }
 
-test "the editor reopens with the last edit and its findings, until it's accepted" with scenarios {
-  with_tool(() => {
-    will_type(["os=linux\nos=linux\n", "os=macos\n"])
-    expect run_command("matrix", input: "e\ne\na\n").exit_code == 0
-    expect shown(2).contains("\nos=linux\nos=linux\n#| Dead rules: 0\n#| Covered rules: 1\n")
-    expect shown(2).contains("#|   line 9: os=linux\n") and shown(2).lines()[9 - 1] == "os=linux"
-    expect shown(3).contains("\nos=macos\n#| Dead rules: 0\n#| Covered rules: 0\n")
-    expect read_file("shown4") is none
-    expect read_file("matrix") == "{two_axis_head}os=macos\n"
-  })
+// The contents of each file that runs have left in /tmp.
+pub fn temp_files() -> List<Text> {
+  main_host()
+    .edit_disk(disk => disk.files.keys())
+    .filter(path => path.starts_with("/tmp/") and path != "/tmp/other")
+    .map(path => read_file(path) else panic("it was just listed"))
 }
 
-test "the reopened editor shows a redundant rule, which can be accepted" with scenarios {
-  with_tool(() => {
-    rules = "arch=x64\nos=linux\narch=arm64\n"
-    will_type([rules])
-    expect run_command("matrix", input: "e\na\n").exit_code == 0
-    expect shown(2).ends_with("""
-      #| Covered rules: 0
-      #| Redundant rules: 1
-      #|   line 9: os=linux
-      #|     also removed by lines 8, 10
-      #| Remaining jobs: 0 of 4
+// The copy that a run last said that it kept.
+pub fn named_copy(stderr: Str) -> Text {
+  stderr.lines().filter_map(line => line.cut_text("your edit is kept in ").1).last()
+    else panic("no copy is named in {stderr}")
+}
 
-      """)
-    expect read_file("matrix") == "{two_axis_head}{rules}"
-  })
+// Runs --check on a file, with an answer waiting, and sees that nothing is edited or written.
+pub fn checked(text: Str) -> CommandResult {
+  write_file("matrix", text)
+  ran = run_command("matrix --check", input: "d\na\n")
+  expect read_file("matrix") == text
+  expect read_file("shown1") is none and temp_files().is_empty()
+  ran
 }
 
 // What the maintainer does while the editor is open.
@@ -203,301 +175,6 @@ test "a whole session agrees with a plain model" (
 test "a list of over a thousand lines is reported and saved in full" with scenarios {
   with_tool(
     () => expect_model_session([3, 2, 2, 1, 2], [], [:replace_all(model.many_lines(1100))], true)
-  )
-}
-
-test "nothing is saved without acceptance" with scenarios {
-  with_tool(() => {
-    will_type(["os=linux\n"])
-    expect run_command("matrix", input: each("q\n", "e\nq\n", "\n", "")).exit_code == 1
-    expect read_file("matrix") == original
-  })
-}
-
-test "an unknown axis or value can't be accepted" with scenarios {
-  with_tool(() => {
-    will_type([each("cpu=arm\n", "os=linux\nos=beos\n", "#|   os: beos\nos=beos\n")])
-    ran = run_command("matrix", input: "a\naccept\n")
-    expect ran.exit_code == 1 and ran.stdout.starts_with("Rejected rules: 1\n")
-    expect read_file("matrix") == original
-  })
-}
-
-test "a bad rule that's already in the file can be mended" with scenarios {
-  with_tool(() => {
-    write_file("matrix", "{two_axis_head}os=beos\n")
-    write_file("typed2", "os=linux\n")
-    expect run_command("matrix", input: "e\na\n").exit_code == 0
-    expect shown(2).contains("\nos=beos\n#| Rejected rules: 1\n")
-    expect read_file("matrix") == "{two_axis_head}os=linux\n"
-  })
-}
-
-test "accepting the same rules leaves the file's bytes alone" with scenarios {
-  with_tool(() => {
-    write_file("matrix", "os: linux")
-    ran = run_command("matrix", input: "a\n")
-    expect ran.exit_code == 0 and ran.stderr.ends_with("Saved.\n")
-    expect read_file("matrix") == "os: linux"
-  })
-}
-
-test "comments in the file that look like the program's own are kept" with scenarios {
-  with_tool(() => {
-    commented = "{two_axis_head}#| os    | why        |\n#| macos | no runners |\nos=macos\n"
-    write_file("matrix", commented)
-    expect run_command("matrix", input: "a\n").exit_code == 0
-    expect read_file("matrix") == commented
-  })
-}
-
-// What a comment is made of, including all that could be mistaken for a marker or a line's edge.
-table Piece | text: Str {
-  bar       | "|"
-  hash      | "#"
-  space     | " "
-  cr        | "\r"
-  mark      | "\u{feff}"
-  heading   | "| The matrix's axes:"
-}
-
-type Comment = List<Piece> where it.size <= 3
-
-test "whatever the comments are, the editor gives back the lines that were left alone" (
-  comments: List<Comment>,
-  has_cr_lf: Bool,
-) with scenarios {
-  with_tool(() => {
-    ending = if has_cr_lf { "\r\n" } else { "\n" }
-    var before = two_axis_head.replace("\n", ending)
-    for pieces in comments {
-      before.add("#{pieces.map(piece => piece.text).join("")}{ending}")
-    }
-
-    write_file("matrix", before)
-
-    // The second round has the findings too.
-    expect run_command("matrix", input: "e\na\n").exit_code == 0
-    expect read_file("matrix") == before
-  })
-}
-
-test "it says so if no editor is set" with scenarios {
-  with_tool(() => {
-    expect run_command("EDITOR= matrix")
-      == CommandResult { exit_code: 2, stderr: "exclusions: set VISUAL or EDITOR to your editor\n" }
-  })
-}
-
-test "if the editor fails when it's reopened, the earlier edit is printed and not saved"
-    with scenarios {
-  with_tool(() => {
-    will_type(["os=linux\n"])
-    write_file("fails2", "")
-    ran = run_command("matrix", input: "e\na\n")
-    expect ran.exit_code == 2
-    expect ran.stderr.ends_with("were:\nos=linux\nexclusions: the editor exited with code 1\n")
-    expect read_file("matrix") == original
-  })
-}
-
-test "edits that aren't accepted are printed" with scenarios {
-  with_tool(() => {
-    will_type(["# an hour's work\nos=linux\n"])
-    expect run_command("matrix", input: "q\n").stderr
-      .ends_with("Your edited exclusions were:\n# an hour's work\nos=linux\nNothing was saved.\n")
-  })
-}
-
-fn start_until_asked() -> HostProcess {
-  process = start_command("matrix", has_terminal: true)
-  expect becomes_true(5s, () => process.terminal_output().contains("Accept and save"))
-  process
-}
-
-fn temp_files() -> List<Text> {
-  main_host()
-    .edit_disk(disk => disk.files.keys())
-    .filter(path => path.starts_with("/tmp/") and path != "/tmp/other")
-    .map(path => read_file(path) else panic("it was just listed"))
-}
-
-test "keys that are pressed before the menu appears are ignored" with scenarios {
-  with_tool(() => {
-    will_type(["os=linux\n"])
-    process = start_command("matrix", has_terminal: true)
-    process.type_text(each(" \r", "\u{1b}q\r", "cd\r", "q"))
-    expect process.wait_for_exit(1m) is none
-    expect process.terminal_output().contains("Accept and save")
-    expect read_file("matrix") == original
-
-    process.type_text("\r")
-    expect process.wait_for_exit(5s) == 0
-    expect read_file("matrix") == "{two_axis_head}os=linux\n"
-  })
-}
-
-test "Esc with q right behind it quits, and a later Enter saves nothing" with scenarios {
-  with_tool(() => {
-    will_type(["os=linux\n"])
-    process = start_until_asked()
-    process.type_text("\u{1b}q")
-    _ = tasks.sleep(each(0s, 1s))
-    process.type_text("\r")
-    expect process.wait_for_exit(5s) == 1
-    expect process.terminal_output().trim().ends_with("Nothing was saved.")
-    expect read_file("matrix") == original
-  })
-}
-
-test "an edit outlives a terminal that's closed at the question" with scenarios {
-  with_tool(() => {
-    will_type(["# an hour's work\nos=linux\n"])
-    process = start_until_asked()
-    process.signal(:hup)
-    expect process.wait_for_exit(10s) is not none
-    expect read_file("matrix") == original
-    expect temp_files() == ["# an hour's work\nos=linux\n"]
-  })
-}
-
-test "however a run is stopped, its last edit is left in a file" with scenarios {
-  with_tool(() => {
-    last_edit = each("# second\narch=x64\n", "# rejected\nos=beos\n")
-    will_type(["os=linux\n", last_edit])
-    has_terminal = each(true, false)
-    process = start_command("matrix", has_terminal: has_terminal)
-    expect becomes_true(5s, () => process.stdout().contains("Remaining jobs"))
-    process.type_text(if has_terminal { "e\r" } else { "e\n" })
-    expect becomes_true(5s, () => read_file("shown2") is not none)
-    _ = tasks.sleep(1s)
-
-    process.signal(each(:int, :term, :hup, :quit, :kill))
-    expect process.wait_for_exit(10s) is not none
-    expect read_file("matrix") == original
-    expect temp_files() == [last_edit]
-  })
-}
-
-// The copy that a run last said that it kept.
-fn named_copy(stderr: Str) -> Text {
-  stderr.lines().filter_map(line => line.cut_text("your edit is kept in ").1).last()
-    else panic("no copy is named in {stderr}")
-}
-
-test "a later run that saves leaves an earlier run's copy alone" with scenarios {
-  with_tool(() => {
-    write_file("matrix", "os: linux, macos\n")
-    will_type(["os=linux\n", "os=macos\n"])
-    first = run_command("matrix", input: "q\n")
-    expect run_command("matrix", input: "a\n").exit_code == 0
-    expect read_file("matrix") == "os: linux, macos\n\n[exclude]\nos=macos\n"
-    expect read_file(named_copy(first.stderr)) == "os=linux\n"
-    expect temp_files() == ["os=linux\n"]
-  })
-}
-
-test "two runs that quit each leave a copy of their own" with scenarios {
-  with_tool(() => {
-    write_file("matrix", "os: linux, macos\n")
-    will_type(["os=linux\n", "os=macos\n"])
-    first = run_command("matrix", input: "q\n")
-    second = run_command("matrix", input: "q\n")
-    expect read_file(named_copy(first.stderr)) == "os=linux\n"
-    expect read_file(named_copy(second.stderr)) == "os=macos\n"
-    expect temp_files().size == 2
-  })
-}
-
-// What a run does. Only those that edit make a copy, but any of them could harm another's.
-type Run =
-  | edit_and_save
-  | edit_and_quit
-  | save_unchanged
-  | quit_unchanged
-  | editor_fails
-  | list_jobs
-
-type Runs = List<Run> where it.size <= 4
-
-test "whatever later runs do, each edit that wasn't saved stays in its own copy" (later: Runs)
-    with scenarios {
-  with_tool(() => {
-    var kept = List<(Text, Text)>(), round = 0
-    for run in [Run.edit_and_quit] + later {
-      if run is not :list_jobs { round += 1 }
-      typed = "# edit {round}\nos=linux\n"
-      if run is :edit_and_save | :edit_and_quit { write_file("typed{round}", typed) }
-      if run is :editor_fails { write_file("fails{round}", "") }
-
-      ran = run_command(
-        if run is :list_jobs { "matrix --jobs" } else { "matrix" },
-        input: if run is :edit_and_save | :save_unchanged { "a\n" } else { "q\n" },
-      )
-      if run is :edit_and_quit { kept.push((named_copy(ran.stderr), typed)) }
-
-      for (path, text) in kept { expect read_file(path) == text }
-      expect temp_files().size == kept.size
-    }
-  })
-}
-
-test "of two maintainers at once, the second to accept overwrites nothing" with scenarios {
-  with_tool(() => {
-    will_type(["os=linux\n", "# second\narch=x64\n"])
-    first = start_until_asked()
-    second = start_until_asked()
-    expect read_file("matrix") == original
-
-    first.type_text("\r")
-    expect first.wait_for_exit(5s) == 0
-    second.type_text("\r")
-    expect second.wait_for_exit(5s) == 2
-    expect second.terminal_output().contains("# second")
-    expect read_file("matrix") == "{two_axis_head}os=linux\n"
-  })
-}
-
-test "if two maintainers accept in the same instant, just one is saved" with scenarios {
-  with_tool(() => {
-    typed: [Str] = ["os=linux\n", "arch=x64\n"]
-    will_type(typed)
-    processes = [start_until_asked(), start_until_asked()]
-    for process in processes { process.type_text("\r") }
-
-    codes = processes.map(process => process.wait_for_exit(1m) else panic("it ends"))
-    expect codes.sorted() == [0, 2]
-    expect read_file("matrix") == "{two_axis_head}{typed[codes.find(0) else panic("one is saved")]}"
-    expect temp_files() == [typed[codes.find(2) else panic("one is refused")]]
-  })
-}
-
-test "rules aren't saved against axes that changed during the edit" with scenarios {
-  with_tool(() => {
-    will_type(["os=macos\n"])
-    process = start_until_asked()
-    write_file("matrix", "os: linux\n")
-    process.type_text("\r")
-    expect process.wait_for_exit(5s) == 2
-    expect read_file("matrix") == "os: linux\n"
-  })
-}
-
-// A run that was killed may have left its draft beside the new one.
-fn replace_drafts(text: Str) {
-  for name in io.list_names("/tmp") {
-    if name.ends_with(".conf") { io.save("/tmp/{name}", text, durable: false) }
-  }
-}
-
-test "whatever fails, the file has the old rules or the new ones" with scenarios {
-  // The faults hit the editor too, so it makes its change in one step.
-  with_tool_and_editor(
-    () => replace_drafts("os=linux\n"),
-    () => {
-      check_all_or_nothing("matrix", input: "a\n", ignored_files: ["/tmp"])
-      expect read_file("matrix") == "{two_axis_head}os=linux\n"
-    },
   )
 }
 
@@ -628,15 +305,6 @@ test "the rules may remove every job" with scenarios {
     ran = run_command("matrix", input: "a\n")
     expect ran.exit_code == 0 and ran.stdout.ends_with("Remaining jobs: 0 of 2\n")
   })
-}
-
-// Runs --check on a file, with an answer waiting, and sees that nothing is edited or written.
-fn checked(text: Str) -> CommandResult {
-  write_file("matrix", text)
-  ran = run_command("matrix --check", input: "d\na\n")
-  expect read_file("matrix") == text
-  expect read_file("shown1") is none and temp_files().is_empty()
-  ran
 }
 
 test "--check passes a list whose rules all matter" with scenarios {
