@@ -1,6 +1,5 @@
 // The set-up that runs the real main on a simulated machine. The tests that use it are in
 // end_to_end/, which has a file for each subject.
-import tasks
 import server/scenarios {
   CommandResult, HostProcess, becomes_true, check_all_or_nothing, main_host, read_file,
   read_file_bytes, run_command, start_command, write_file,
@@ -176,316 +175,6 @@ test "a list of over a thousand lines is reported and saved in full" with scenar
   with_tool(
     () => expect_model_session([3, 2, 2, 1, 2], [], [:replace_all(model.many_lines(1100))], true)
   )
-}
-
-test "the jobs that remain are printed" with scenarios {
-  with_tool(() => {
-    expect run_command("--jobs matrix") == CommandResult {
-      stdout: "os=linux, arch=x64\nos=linux, arch=arm64\nos=macos, arch=arm64\n",
-    }
-  })
-}
-
-test "no jobs are printed if a rule is rejected" with scenarios {
-  with_tool(() => {
-    write_file("matrix", "{two_axis_head}cpu=arm\n")
-    expect run_command("--jobs matrix") == CommandResult {
-      exit_code: 1,
-      stderr: "Rejected rules: 1\n  line 5: cpu=arm\n    there's no axis \"cpu\"\n",
-    }
-  })
-}
-
-// In every mode, with an answer waiting.
-fn expect_file_is_refused(name: Str, message: Str) {
-  for option in ["", " --jobs", " --check"] {
-    expect run_command(name + option, input: "a\n")
-      == CommandResult { exit_code: 2, stderr: "exclusions: {message}\n" }
-    expect read_file("shown1") is none
-  }
-}
-
-fn expect_refusal(contents: [u8], message: Str) {
-  write_file("matrix", contents)
-  expect_file_is_refused("matrix", message)
-  expect read_file_bytes("matrix") == contents
-}
-
-test "a file that isn't a matrix is refused" with scenarios {
-  with_tool(() => {
-    expect_file_is_refused("absent", `"absent": no such file or folder`)
-    expect_refusal([0xff], `"matrix": it isn't UTF-8 text`)
-    expect_refusal("", "there are no axes")
-    expect_refusal("os: a\nos: b\n", `line 2: there's already an axis "os"`)
-    expect_refusal("# CI\nos: a, b, a\n", `line 2: the value "a" is listed twice`)
-    expect_refusal(
-      "os: a\nos=a\n",
-      `line 2: expected an axis, as in "os: linux, macos", or the line [exclude]`,
-    )
-  })
-}
-
-test "an axis with no values is refused before anything is printed or edited" with scenarios {
-  with_tool(() => {
-    hint = " (a # after a space begins a comment)"
-    for (text, message) in [
-      (
-        "os: linux, macos\ncolor: #fff, #000\n[exclude]\nos=macos\n",
-        "line 2: the axis \"color\" has no values{hint}",
-      ),
-      ("# ci\r\nos: linux, macos\r\ngpu:  \r\n", `line 3: the axis "gpu" has no values`),
-      (
-        "os: linux\ngpu:\ntpu:\nos: macos\n[exclude]\ncpu=x\n",
-        `line 2: the axis "gpu" has no values`,
-      ),
-      ("os: linux, macos\ngpu:\n[exclude]\ngpu=a100\n", `line 2: the axis "gpu" has no values`),
-    ] {
-      expect_refusal(text, message)
-    }
-  })
-}
-
-test "a list that's pasted from YAML is refused" with scenarios {
-  with_tool(() => {
-    fault = "has its values in brackets (leave out the [ and ])"
-    expect_refusal("os: [ubuntu, windows]\nnode: [20, 22]\n", "line 1: the axis \"os\" {fault}")
-    expect_refusal(
-      "os: linux, macos\nnode: [ 20 ]  # from ci.yml\n[exclude]\nos=beos\n",
-      "line 2: the axis \"node\" {fault}",
-    )
-  })
-}
-
-test "other brackets are part of a value" with scenarios {
-  with_tool(() => {
-    head = "pkg: app[gpu], app[cpu]\ntag: [old], new\n[exclude]\n"
-    write_file("matrix", "{head}pkg=app[gpu], tag=[old]\n")
-    expect run_command("matrix --jobs") == CommandResult {
-      stdout: "pkg=app[gpu], tag=new\npkg=app[cpu], tag=[old]\npkg=app[cpu], tag=new\n",
-    }
-  })
-}
-
-fn on_off_axes(count: Size) -> Text { List.filled_by(count, at => "f{at + 1}: on, off\n").join("") }
-
-test "a matrix with too many jobs is refused, after a bad axis and before a bad rule"
-    with scenarios {
-  with_tool(() => {
-    too_many = "the matrix has more than 2000000 jobs"
-    expect_refusal("{on_off_axes(21)}[exclude]\nf1=on\n", too_many)
-    expect_refusal("{on_off_axes(64)}[exclude]\nf1=maybe\n", too_many)
-    expect_refusal("{on_off_axes(64)}gpu:\n", `line 65: the axis "gpu" has no values`)
-    expect_refusal(
-      "os: linux, macos\nnode: [ 20 ]  # from ci.yml\n{on_off_axes(21)}[exclude]\nos=beos\n",
-      `line 2: the axis "node" has its values in brackets (leave out the [ and ])`,
-    )
-  })
-}
-
-test "a value can begin with #, and one value is enough" with scenarios {
-  with_tool(() => {
-    head = "os: linux, macos\ncolor:#fff,#000\ngpu: none  # for now\n[exclude]\n"
-    write_file("matrix", "{head}os=macos, color=#000\n")
-    expect run_command("matrix --jobs") == CommandResult {
-      stdout: """
-        os=linux, color=#fff, gpu=none
-        os=linux, color=#000, gpu=none
-        os=macos, color=#fff, gpu=none
-
-        """,
-    }
-  })
-}
-
-test "the rules may remove every job" with scenarios {
-  with_tool(() => {
-    write_file("matrix", "os: linux, macos\n[exclude]\nos=linux\nos=macos\n")
-    expect run_command("matrix --jobs") == CommandResult {}
-
-    ran = run_command("matrix", input: "a\n")
-    expect ran.exit_code == 0 and ran.stdout.ends_with("Remaining jobs: 0 of 2\n")
-  })
-}
-
-test "--check passes a list whose rules all matter" with scenarios {
-  with_tool(() => {
-    expect checked("{three_axis_head}os=macos, arch=x64\nos=macos, node=20\n") == CommandResult {
-      stdout: """
-        Dead rules: 0
-        Covered rules: 0
-        Redundant rules: 0
-        Remaining jobs: 5 of 8
-
-        """,
-    }
-  })
-}
-
-test "--check fails on a redundant rule" with scenarios {
-  with_tool(() => {
-    rules = "os=macos, arch=x64\nnode=20, arch=arm64\nos=macos, node=20  # old\n"
-    expect checked(three_axis_head + rules) == CommandResult {
-      exit_code: 1,
-      stdout: """
-        Dead rules: 0
-        Covered rules: 0
-        Redundant rules: 1
-          line 7: os=macos, node=20
-            also removed by lines 5, 6
-        Remaining jobs: 4 of 8
-
-        """,
-    }
-  })
-}
-
-test "--check sets the later rules aside first" with scenarios {
-  with_tool(() => {
-    rules = "os=macos, node=20\nos=macos, arch=x64\nos=macos, node=22\nos=macos, arch=arm64\n"
-    expect checked(three_axis_head + rules) == CommandResult {
-      exit_code: 1,
-      stdout: """
-        Dead rules: 0
-        Covered rules: 0
-        Redundant rules: 2
-          line 6: os=macos, arch=x64
-            also removed by lines 5, 7
-          line 8: os=macos, arch=arm64
-            also removed by lines 5, 7
-        Remaining jobs: 4 of 8
-
-        """,
-    }
-  })
-}
-
-test "--check fails on dead and covered rules" with scenarios {
-  with_tool(() => {
-    rules = "os=macos, arch=x64\nos=macos, arch=arm64\nnode=20, node=22\nos=macos\n"
-    expect checked(three_axis_head + rules) == CommandResult {
-      exit_code: 1,
-      stdout: """
-        Dead rules: 1
-          line 7: node=20, node=22
-        Covered rules: 2
-          line 5: os=macos, arch=x64
-            covered by line 8: os=macos
-          line 6: os=macos, arch=arm64
-            covered by line 8: os=macos
-        Redundant rules: 0
-        Remaining jobs: 4 of 8
-
-        """,
-    }
-  })
-}
-
-test "--check gives the file's own line numbers and spelling" with scenarios {
-  with_tool(() => {
-    lines = """
-      # ci
-      os: linux, macos
-      node: 20, 22
-      arch: x64, arm64
-      build: debug, release
-      [exclude]
-      os=macos, node=20
-      os=macos, arch=x64
-
-      # no build
-      node=20, arch=arm64
-      os=macos, node=20, build=debug
-      os=linux, arch=x64
-      node = 20,build=release
-
-      """
-    expect checked(lines.replace("\n", "\r\n")) == CommandResult {
-      exit_code: 1,
-      stdout: """
-        Dead rules: 0
-        Covered rules: 1
-          line 12: os=macos, node=20, build=debug
-            covered by line 7: os=macos, node=20
-        Redundant rules: 2
-          line 7: os=macos, node=20
-            also removed by lines 8, 11
-          line 14: node = 20,build=release
-            also removed by lines 8, 11, 13
-        Remaining jobs: 4 of 16
-
-        """,
-    }
-  })
-}
-
-const tabbed_rules = "os\t=\tmacos\nos=macos,\tnode=20\nnode=20,\t\tnode=22\t# old\n"
-
-test "each tab in a quoted rule is shown as a space" with scenarios {
-  with_tool(() => {
-    expect checked("os: linux, macos\nnode: 20, 22\n[exclude]\n{tabbed_rules}") == CommandResult {
-      exit_code: 1,
-      stdout: """
-        Dead rules: 1
-          line 6: node=20,  node=22
-        Covered rules: 1
-          line 5: os=macos, node=20
-            covered by line 4: os = macos
-        Redundant rules: 0
-        Remaining jobs: 2 of 4
-
-        """,
-    }
-  })
-}
-
-test "my own lines keep their tabs, in the editor and in the file" with scenarios {
-  with_tool(() => {
-    write_file("matrix", three_axis_head)
-    will_type([tabbed_rules])
-    expect run_command("matrix", input: "e\na\n").exit_code == 0
-    expect shown(2).contains("\n{tabbed_rules}#| Dead rules: 1\n#|   line 11: node=20,  node=22\n")
-    expect read_file("matrix") == three_axis_head + tabbed_rules
-  })
-}
-
-test "--check names a single line that shares a job" with scenarios {
-  with_tool(() => {
-    expect checked("os: linux, macos\ngpu: none\n[exclude]\nos=macos\ngpu=none\n")
-      == CommandResult {
-        exit_code: 1,
-        stdout: """
-          Dead rules: 0
-          Covered rules: 0
-          Redundant rules: 1
-            line 4: os=macos
-              also removed by line 5
-          Remaining jobs: 0 of 2
-
-          """,
-      }
-  })
-}
-
-test "--check treats a rejected rule or a bad file as --jobs does" with scenarios {
-  with_tool(() => {
-    ran = checked("{three_axis_head}os=macos\nos=macos, node=20\nnode=18\n")
-    expect ran == CommandResult {
-      exit_code: 1,
-      stderr: "Rejected rules: 1\n  line 7: node=18\n    the axis \"node\" has no value \"18\"\n",
-    }
-
-    expect ran == run_command("matrix --jobs")
-    expect checked(each("", "os: a\nos: b\n")) == run_command("matrix --jobs")
-    expect run_command("absent --check") == run_command("absent --jobs")
-  })
-}
-
-test "--check and --jobs can't be given together" with scenarios {
-  with_tool(() => {
-    ran = run_command(each("matrix --check --jobs", "--jobs --check matrix"))
-    expect ran.exit_code == 2 and ran.stdout == ""
-    expect ran.stderr.contains("--jobs and --check can't be given together")
-  })
 }
 
 fn expect_model_check(shape: [Int], lines: [WrittenLine]) {

@@ -1,0 +1,31 @@
+// The option --jobs.
+import server/scenarios { CommandResult, run_command, write_file }
+import ../main { two_axis_head, with_tool }
+
+test "the jobs that remain are printed" with scenarios {
+  with_tool(() => {
+    expect run_command("--jobs matrix") == CommandResult {
+      stdout: "os=linux, arch=x64\nos=linux, arch=arm64\nos=macos, arch=arm64\n",
+    }
+  })
+}
+
+test "no jobs are printed if a rule is rejected" with scenarios {
+  with_tool(() => {
+    write_file("matrix", "{two_axis_head}cpu=arm\n")
+    expect run_command("--jobs matrix") == CommandResult {
+      exit_code: 1,
+      stderr: "Rejected rules: 1\n  line 5: cpu=arm\n    there's no axis \"cpu\"\n",
+    }
+  })
+}
+
+test "the rules may remove every job" with scenarios {
+  with_tool(() => {
+    write_file("matrix", "os: linux, macos\n[exclude]\nos=linux\nos=macos\n")
+    expect run_command("matrix --jobs") == CommandResult {}
+
+    ran = run_command("matrix", input: "a\n")
+    expect ran.exit_code == 0 and ran.stdout.ends_with("Remaining jobs: 0 of 2\n")
+  })
+}
