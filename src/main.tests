@@ -1,8 +1,8 @@
 // The set-up that runs the real main on a simulated machine. The tests that use it are in
 // end_to_end/, which has a file for each subject.
 import server/scenarios {
-  CommandResult, HostProcess, becomes_true, check_all_or_nothing, main_host, read_file,
-  read_file_bytes, run_command, start_command, write_file,
+  CommandResult, HostProcess, becomes_true, main_host, read_file, run_command, start_command,
+  write_file,
 }
 
 // The heads of files, which are all that comes before the rules.

@@ -75,6 +75,36 @@ test "--check fails on dead and covered rules" with scenarios {
   })
 }
 
+test "--check names the first of the broadest rules as the cover" with scenarios {
+  with_tool(() => {
+    rules = """
+      os=macos, node=20, arch=x64
+      os=macos, node=20
+      os=macos, os=macos
+      os=macos
+      os=macos, os=linux
+
+      """
+    expect checked(three_axis_head + rules) == CommandResult {
+      exit_code: 1,
+      stdout: """
+        Dead rules: 1
+          line 9: os=macos, os=linux
+        Covered rules: 3
+          line 5: os=macos, node=20, arch=x64
+            covered by line 7: os=macos, os=macos
+          line 6: os=macos, node=20
+            covered by line 7: os=macos, os=macos
+          line 8: os=macos
+            covered by line 7: os=macos, os=macos
+        Redundant rules: 0
+        Remaining jobs: 4 of 8
+
+        """,
+    }
+  })
+}
+
 test "--check gives the file's own line numbers and spelling" with scenarios {
   with_tool(() => {
     lines = """

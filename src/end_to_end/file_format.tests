@@ -31,6 +31,18 @@ test "a file that isn't a matrix is refused" with scenarios {
   })
 }
 
+test "a repeated value or axis, or a lack of axes, is refused before any rule is read"
+    with scenarios {
+  with_tool(() => {
+    expect_refusal(
+      "os: linux, macos\nnode: 20, 22, 20\n[exclude]\nos=beos\n",
+      `line 2: the value "20" is listed twice`,
+    )
+    expect_refusal("os: linux\n\n# more\nos: macos\n", `line 4: there's already an axis "os"`)
+    expect_refusal("# nothing yet\n[exclude]\nos=linux\n", "there are no axes")
+  })
+}
+
 test "an axis with no values is refused before anything is printed or edited" with scenarios {
   with_tool(() => {
     hint = " (a # after a space begins a comment)"
@@ -97,6 +109,40 @@ test "a value can begin with #, and one value is enough" with scenarios {
         os=linux, color=#fff, gpu=none
         os=linux, color=#000, gpu=none
         os=macos, color=#fff, gpu=none
+
+        """,
+    }
+  })
+}
+
+test "a file can have a byte order mark, CR LF, and no [exclude] or last line ending"
+    with scenarios {
+  with_tool(() => {
+    write_file("matrix", "\u{feff}os: linux, macos\r\nnode: 20, 22")
+    expect run_command("matrix --jobs") == CommandResult {
+      stdout: "os=linux, node=20\nos=linux, node=22\nos=macos, node=20\nos=macos, node=22\n",
+    }
+  })
+}
+
+test "a name can have a space, and a value can have #, : or =" with scenarios {
+  with_tool(() => {
+    write_file(
+      "matrix",
+      """
+        lang: c#, f#  # both
+        base image: node:20, Windows 11
+        flag: -std=c11
+        [exclude]  # see the wiki
+        lang=c#, base image = Windows 11
+        flag=-std=c11, lang=f#, base image=node:20
+
+        """,
+    )
+    expect run_command("--jobs matrix") == CommandResult {
+      stdout: """
+        lang=c#, base image=node:20, flag=-std=c11
+        lang=f#, base image=Windows 11, flag=-std=c11
 
         """,
     }

@@ -20,6 +20,30 @@ test "no jobs are printed if a rule is rejected" with scenarios {
   })
 }
 
+test "--jobs gives the reason for each rejected rule" with scenarios {
+  with_tool(() => {
+    rules = "os=Linux\nos=linux\ncpu=arm\nos=linux,\nos=macos#keep\n[exclude]\n"
+    write_file("matrix", "os: linux, macos\n[exclude]\n{rules}")
+    expect run_command("matrix --jobs") == CommandResult {
+      exit_code: 1,
+      stderr: """
+        Rejected rules: 5
+          line 3: os=Linux
+            the axis "os" has no value "Linux"
+          line 5: cpu=arm
+            there's no axis "cpu"
+          line 6: os=linux,
+            expected AXIS=VALUE, with commas between conditions
+          line 7: os=macos#keep
+            the axis "os" has no value "macos#keep"
+          line 8: [exclude]
+            expected AXIS=VALUE, with commas between conditions
+
+        """,
+    }
+  })
+}
+
 test "the rules may remove every job" with scenarios {
   with_tool(() => {
     write_file("matrix", "os: linux, macos\n[exclude]\nos=linux\nos=macos\n")

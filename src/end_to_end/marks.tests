@@ -87,6 +87,34 @@ test "a marked rule covers an earlier one with the same conditions" with scenari
   })
 }
 
+test "the first of two marked rules covers an unmarked one, and dead ones cover none"
+    with scenarios {
+  with_tool(() => {
+    rules = """
+      os=macos  # keep
+      os=macos  # keep: again
+      os=macos
+      os=linux, os=macos  # keep
+      os=linux, os=macos
+
+      """
+    expect checked("os: linux, macos\n[exclude]\n{rules}") == CommandResult {
+      exit_code: 1,
+      stdout: """
+        Dead rules: 2
+          line 6: os=linux, os=macos
+          line 7: os=linux, os=macos
+        Covered rules: 1
+          line 5: os=macos
+            covered by line 3: os=macos
+        Redundant rules: 0
+        Remaining jobs: 1 of 2
+
+        """,
+    }
+  })
+}
+
 test "later marked rules stay, and make earlier ones redundant" with scenarios {
   with_tool(() => {
     rules = """
