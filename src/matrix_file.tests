@@ -125,7 +125,7 @@ test "a file is refused exactly when it has more than 2,000,000 jobs" (
   expect_limit([first] + rest)
 }
 
-test "that holds at the limit, and where the product doesn't fit in 64 bits" {
+test "the limit on jobs is exact at 2,000,000, and holds where the product doesn't fit in 64 bits" {
   expect_limit([125, 128, 125, 1])
   expect_limit([1, 3, 666_667])
   expect_limit(List.filled(each(20, 21, 63, 64, 65), 2))

@@ -1,6 +1,8 @@
 import tasks
 import server/scenarios { HostProcess, becomes_true, run_command, start_command }
 
+with scenarios
+
 // Asks once, and prints the answer. An argument says what kind of report it follows.
 fn main() -> u8 {
   choices: List<Choice> = match Env.args() {
@@ -14,71 +16,71 @@ fn main() -> u8 {
   0
 }
 
-test "the menu takes keys" with scenarios {
-  scenarios.run(main, autostart: false, () => {
-    for (keys, expected) in [
-      ("\r", "accept"),
-      ("\u{1b}[B\r", "edit_again"),
-      ("\u{1b}[B\u{1b}[B\r", "quit"),
-      ("\u{1b}", "quit"),
-      ("\u{3}", "quit"),
-    ] {
-      process = start_command("", has_terminal: true)
-      expect becomes_true(1s, () => process.terminal_output().contains("Quit without saving"))
-      process.type_text(keys)
-      expect process.wait_for_exit(5s) == 0
-      expect process.terminal_output().trim().ends_with(expected)
-    }
-  })
-}
-
-test "the menu has only the choices that are offered" with scenarios {
-  scenarios.run(main, autostart: false, () => {
-    (keys, expected) = each(("\r", "edit_again"), ("\u{1b}[B\r", "quit"))
-    process = start_command("rejected", has_terminal: true)
-    expect becomes_true(1s, () => process.terminal_output().contains("Quit without saving"))
-    process.type_text(keys)
-    expect process.wait_for_exit(5s) == 0
-    expect process.terminal_output().trim().ends_with(expected)
-    expect not process.terminal_output().contains("Accept")
-  })
-}
-
-test "in the menu, a choice's initial picks it" with scenarios {
-  scenarios.run(main, autostart: false, () => {
-    for (report, keys, expected) in [
-      ("needless", "a", "accept"),
-      ("needless", "e", "edit_again"),
-      ("needless", "d", "delete"),
-      ("needless", "q", "quit"),
-      ("needless", "\u{1b}[B\u{1b}[B", "delete"),
-      ("needless", "s", "accept"),
-      ("", "a", "accept"),
-      ("", "e", "edit_again"),
-      ("", "q", "quit"),
-      ("rejected", "e", "edit_again"),
-      ("rejected", "q", "quit"),
-      // When it isn't offered, d filters the menu as any letter does, but never accepts.
-      ("", "d", "edit_again"),
-      ("rejected", "d", "edit_again"),
-    ] {
-      process = start_command(report, has_terminal: true)
-      expect becomes_true(1s, () => process.terminal_output().contains("Quit without saving"))
-      process.type_text("{keys}\r")
-      expect process.wait_for_exit(5s) == 0
-      expect (report, keys, process.terminal_output().trim().ends_with(expected))
-        == (report, keys, true)
-    }
-  })
-}
+fn with_question(scene: fn()) { scenarios.run(main, autostart: false, scene) }
 
 fn has_menu(process: HostProcess) -> Bool {
   process.terminal_output().contains("Quit without saving")
 }
 
+// `report` is the argument for main above.
+fn start_menu(report: Str = "") -> HostProcess {
+  process = start_command(report, has_terminal: true)
+  expect becomes_true(1s, () => has_menu(process))
+  process
+}
+
 fn expect_answer(process: HostProcess, expected: Choice) {
   expect process.wait_for_exit(5s) == 0
   expect process.terminal_output().trim().ends_with(expected.name)
+}
+
+test "the menu takes keys" {
+  with_question(() => {
+    (keys, expected) = each(
+      ("\r", Choice.accept),
+      ("\u{1b}[B\r", :edit_again),
+      ("\u{1b}[B\u{1b}[B\r", :quit),
+      ("\u{1b}", :quit),
+      ("\u{3}", :quit),
+    )
+    process = start_menu()
+    process.type_text(keys)
+    expect_answer(process, expected)
+  })
+}
+
+test "the menu has only the choices that are offered" {
+  with_question(() => {
+    (keys, expected) = each(("\r", Choice.edit_again), ("\u{1b}[B\r", :quit))
+    process = start_menu("rejected")
+    process.type_text(keys)
+    expect_answer(process, expected)
+    expect not process.terminal_output().contains("Accept")
+  })
+}
+
+test "in the menu, a choice's initial picks it" {
+  with_question(() => {
+    (report, keys, expected) = each(
+      ("needless", "a", Choice.accept),
+      ("needless", "e", :edit_again),
+      ("needless", "d", :delete),
+      ("needless", "q", :quit),
+      ("needless", "\u{1b}[B\u{1b}[B", :delete),
+      ("needless", "s", :accept),
+      ("", "a", :accept),
+      ("", "e", :edit_again),
+      ("", "q", :quit),
+      ("rejected", "e", :edit_again),
+      ("rejected", "q", :quit),
+      // When it isn't offered, d filters the menu as any letter does, but never accepts.
+      ("", "d", :edit_again),
+      ("rejected", "d", :edit_again),
+    )
+    process = start_menu(report)
+    process.type_text("{keys}\r")
+    expect_answer(process, expected)
+  })
 }
 
 table Key   | text: Str {
@@ -107,11 +109,11 @@ fn press_before_menu(process: HostProcess, presses: [(PauseMs, Key)]) {
   }
 }
 
-test "whatever is pressed before the menu appears, it waits, and takes the later answer" (
+test "the menu ignores whatever is pressed before it appears, and takes the later answer" (
   early: List<(PauseMs, Key)>,
   answer: Choice,
-) with scenarios {
-  scenarios.run(main, autostart: false, () => {
+) {
+  with_question(() => {
     process = start_command("needless", has_terminal: true)
     press_before_menu(process, early)
     expect process.wait_for_exit(1m) is none and has_menu(process)
@@ -121,16 +123,16 @@ test "whatever is pressed before the menu appears, it waits, and takes the later
   })
 }
 
-test "an Enter is ignored up to the last moment before the menu appears" with scenarios {
-  scenarios.run(main, autostart: false, () => {
+test "an Enter is ignored up to the last moment before the menu appears" {
+  with_question(() => {
     process = start_command("", has_terminal: true)
     press_before_menu(process, [(each(95..=105), :enter)])
     expect process.wait_for_exit(1m) is none and has_menu(process)
   })
 }
 
-test "an Enter that's held from before the menu answers nothing" with scenarios {
-  scenarios.run(main, autostart: false, () => {
+test "an Enter that's held from before the menu answers nothing" {
+  with_question(() => {
     process = start_command("", has_terminal: true)
     for _ in 0..50 {
       process.type_text("\r")
@@ -141,8 +143,8 @@ test "an Enter that's held from before the menu answers nothing" with scenarios 
   })
 }
 
-test "Ctrl-C quits even just before the menu appears, and among other keys" with scenarios {
-  scenarios.run(main, autostart: false, () => {
+test "Ctrl-C quits even just before the menu appears, and among other keys" {
+  with_question(() => {
     process = start_command("", has_terminal: true)
     _ = tasks.sleep(50ms)
     expect not has_menu(process)
@@ -151,14 +153,8 @@ test "Ctrl-C quits even just before the menu appears, and among other keys" with
   })
 }
 
-fn start_menu() -> HostProcess {
-  process = start_command("", has_terminal: true)
-  expect becomes_true(1s, () => has_menu(process))
-  process
-}
-
-test "Esc quits by itself, whichever key is right behind it" with scenarios {
-  scenarios.run(main, autostart: false, () => {
+test "Esc quits by itself, whichever key is right behind it" {
+  with_question(() => {
     for behind in List.filled_by(128, code => "{Char(u8(code))}") + ["é", "\u{1b}[A"] {
       for enter in ["", "\r"] {
         process = start_menu()
@@ -173,8 +169,8 @@ test "Esc quits by itself, whichever key is right behind it" with scenarios {
 test "nothing is accepted after Esc, whatever is pressed around it, at any pace" (
   before: List<Key>,
   after: List<(PauseMs, Key)>,
-) with scenarios {
-  scenarios.run(main, autostart: false, () => {
+) {
+  with_question(() => {
     process = start_menu()
 
     // An earlier Enter would be the answer, and what's inside a paste isn't a key.
@@ -193,8 +189,8 @@ test "nothing is accepted after Esc, whatever is pressed around it, at any pace"
 }
 
 // Up is sent as one of these and then A, with no pause.
-test "Esc and the start of an arrow quit, if the rest is late or isn't a key" with scenarios {
-  scenarios.run(main, autostart: false, () => {
+test "Esc and the start of an arrow quit, if the rest is late or isn't a key" {
+  with_question(() => {
     (start, pause, rest) = each(("O", 60ms, "A"), ("[", 60ms, "A"), ("O", 0s, "q"), ("P", 0s, "1"))
     process = start_menu()
     process.type_text("\u{1b}{start}")
@@ -204,8 +200,8 @@ test "Esc and the start of an arrow quit, if the rest is late or isn't a key" wi
   })
 }
 
-test "the keys that a terminal sends as Esc and more don't quit" with scenarios {
-  scenarios.run(main, autostart: false, () => {
+test "the keys that a terminal sends as Esc and more don't quit" {
+  with_question(() => {
     for (keys, expected) in [
       ("\u{1b}[B", Choice.edit_again),
       ("\u{1b}OB", :edit_again),
@@ -228,8 +224,8 @@ test "the keys that a terminal sends as Esc and more don't quit" with scenarios 
   })
 }
 
-test "without a terminal, it asks until a line names a choice" with scenarios {
-  scenarios.run(main, autostart: false, () => {
+test "without a terminal, the question is asked until a line names a choice" {
+  with_question(() => {
     expect run_command("", input: "a\n").stdout == "accept\n"
     expect run_command("", input: "\nabort\n Edit \n").stdout == "edit_again\n"
     expect run_command("", input: "").stdout == "quit\n"
@@ -239,8 +235,8 @@ test "without a terminal, it asks until a line names a choice" with scenarios {
   })
 }
 
-test "without a terminal's menu, Ctrl-C means quit too" with scenarios {
-  scenarios.run(main, autostart: false, () => {
+test "without a terminal's menu, Ctrl-C means quit too" {
+  with_question(() => {
     process = start_command("")
     expect becomes_true(1s, () => process.stderr().contains("Quit without saving"))
     process.type_text(each("", "a"))

@@ -101,7 +101,7 @@ test "wherever a rule is quoted, a tab is a space and other control characters a
   }
 }
 
-test "so they are where a rejection repeats a name or a value" {
+test "a rejection's reason shows a tab as a space, and other control characters as U+FFFD" {
   gap = each(Gap.all)
   expect report_on(["o{gap.text}s2=linux", "os=be{gap.text}os"], 1, sample_axes()) == [
     "Rejected rules: 2",
@@ -122,21 +122,26 @@ test "the report agrees with a plain model" (shape: Shape, lines: List<Line>) {
   expect_model_report(shape, model.write_out(shape, lines))
 }
 
-test "it agrees on rules that overlap heavily" (pairs: model.Pairs) {
+test "the report agrees with the model on rules that overlap heavily" (pairs: model.Pairs) {
   shape = model.binary_shape
   expect_model_report(shape, model.write_out(shape, model.paired_lines(pairs)))
 }
 
-test "it agrees when some of them are marked" (pairs: model.CommentedPairs) {
+test "the report agrees with the model when some overlapping rules are marked" (
+  pairs: model.CommentedPairs,
+) {
   shape = model.binary_shape
   expect_model_report(shape, model.write_out(shape, model.commented_lines(pairs)))
 }
 
-test "it agrees when an axis has no values" (shape: Shape, lines: List<Line>) {
+test "the report agrees with the model when an axis has no values" (
+  shape: Shape,
+  lines: List<Line>,
+) {
   expect_model_report(shape.first_items(4) + [0], model.write_out(shape.first_items(4), lines))
 }
 
-test "it agrees on long lists" {
+test "the report agrees with the model on long lists" {
   shape = [3, 2, 3, 2, 3]
   expect_model_report(shape, model.write_out(shape, model.many_lines(each(10, 50, 300))))
 }

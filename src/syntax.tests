@@ -9,7 +9,7 @@ test "a comment that's keep, or begins with keep:, is a mark" {
   expect has_mark("{each("os=macos  ", "os=macos\t", "language=c# ")}{comment}")
 }
 
-test "no other comment is, and nor is a value" {
+test "a comment that only looks like keep isn't a mark, and nor is a value" {
   comment = each("#", "# Keep", "# keeper", "# keep this", "# keep :", "## keep", "# old # keep")
   expect not has_mark("os=macos  {comment}")
   expect not has_mark(each("", "keep", "os=macos#keep", "color=#keep", "color=#keep: # old"))

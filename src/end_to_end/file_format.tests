@@ -74,7 +74,7 @@ test "a list that's pasted from YAML is refused" with scenarios {
   })
 }
 
-test "other brackets are part of a value" with scenarios {
+test "brackets that aren't around the whole list are part of a value" with scenarios {
   with_tool(() => {
     head = "pkg: app[gpu], app[cpu]\ntag: [old], new\n[exclude]\n"
     write_file("matrix", "{head}pkg=app[gpu], tag=[old]\n")

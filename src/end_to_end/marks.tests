@@ -37,7 +37,7 @@ test "a marked rule gets no entry, passes --check and isn't offered for deletion
   })
 }
 
-test "other comments mark nothing" with scenarios {
+test "a keep on its own line, or a comment that only looks like one, marks nothing" with scenarios {
   with_tool(() => {
     rules = """
       os=macos
