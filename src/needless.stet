@@ -1,8 +1,10 @@
 // The lines of an exclusion list whose rules are unmarked, and dead, covered or redundant.
-import ./exclusions { Verdict, is_excluded, is_rising, keeps_enough, keeps_no_more, meets_all }
+import ./exclusions { is_excluded, meets_all }
 import ./matrix { Axis, Job, Matrix, is_job }
 import ./rule_list { RuleList, is_read_from, line_matches, lines_remove }
 import ./syntax { has_mark, terms_of }
+import ./verdicts/verdict { Verdict, keeps_enough, keeps_no_more }
+import ./lists { is_rising }
 
 spec fn has_unmarked_rule(line: Str) -> Bool { terms_of(line).size > 0 and not has_mark(line) }
 

@@ -1,10 +1,12 @@
 // The words that the maintainer reads about a list of exclusions.
 import printf
-import ./exclusions { Selection, Verdict }
+import ./exclusions { Selection }
 import ./matrix { Matrix }
 import ./needless
 import ./rule_list { Fault, Rejected, RuleList }
 import ./syntax
+import ./verdicts/judge { judge }
+import ./verdicts/verdict { Verdict }
 
 // Lines of exclusions, and the number that the first has wherever the maintainer sees them.
 pub data Listing { lines: [Text], first_line: Int }
@@ -77,7 +79,7 @@ pub fn review(matrix: Matrix, listing: Listing, list: RuleList) -> Report {
 
 pub fn findings_on(matrix: Matrix, listing: Listing, list: RuleList, jobs: Selection) -> Findings {
   proved require exclusions.are_removed(matrix, list.rules, jobs.removed)
-  spec judged = exclusions.judge(matrix, list.rules, list.marks, jobs.removed)
+  spec judged = judge(matrix, list.rules, list.marks, jobs.removed)
   claim result.lines
     == dead_section(listing, list, judged)
       + covered_section(listing, list, judged)
@@ -91,7 +93,7 @@ pub fn findings_on(matrix: Matrix, listing: Listing, list: RuleList, jobs: Selec
     needless.none_go_if_all_matter(matrix.axes, listing.lines, result.needless)
   }
 
-  verdicts = exclusions.judge(matrix, list.rules, list.marks, jobs.removed)
+  verdicts = judge(matrix, list.rules, list.marks, jobs.removed)
   var lines = dead_rules(listing, list, verdicts)
     + covered_rules(listing, list, verdicts)
     + redundant_rules(listing, list, verdicts)

@@ -1,7 +1,8 @@
 // Turns the lines of an exclusion list into rules, or rejects them.
-import ./exclusions { Condition, Rule, is_excluded, is_rising, meets_all }
+import ./exclusions { Condition, Rule, is_excluded, meets_all }
 import ./matrix { Axis, Job, is_job, is_unambiguous }
 import ./syntax { Term, has_mark, terms_of }
+import ./lists { is_rising }
 
 // For each rule, `places` has the position of its line, and `marks` says whether it's marked to
 // keep. Blank lines and comments have no rule.
