@@ -2,7 +2,7 @@
 import ./matrix { Axis }
 import ./syntax
 
-// Marks the lines that this program adds. It's made longer until none of the maintainer's own
+// Begins each line that this program adds. It's made longer until none of the maintainer's own
 // comments could be taken for one of those.
 fn marker_for(exclusions: [Text]) -> Text {
   claim result.starts_with("#|") and every line in exclusions { not line.starts_with(result) }
@@ -34,9 +34,9 @@ pub fn first_exclusion_line(axes: [Axis]) -> Int { header(axes, "").size + 1 }
 pub fn compose(axes: [Axis], exclusions: [Text], findings: [Text]) -> Text {
   marker = marker_for(exclusions)
   var text = ""
-  for line in header(axes, marker) { text.add(marked(marker, line)) }
+  for line in header(axes, marker) { text.add(own_line(marker, line)) }
   for line in exclusions { text.add(ended(line)) }
-  for line in findings { text.add(marked(marker, line)) }
+  for line in findings { text.add(own_line(marker, line)) }
   text
 }
 
@@ -45,7 +45,8 @@ fn ended(line: Str) -> Text {
   if line.ends_with("\r") { "{line}\r\n" } else { "{line}\n" }
 }
 
-fn marked(marker: Str, line: Str) -> Text {
+// One of the program's own lines, which isn't saved.
+fn own_line(marker: Str, line: Str) -> Text {
   whole = "{marker} {line}"
   "{whole.trim_end()}\n"
 }

@@ -5,38 +5,44 @@ import ./matrix { Job, Matrix, has_no_repeats, is_job }
 pub data Condition { axis: Size, value: Size }
 
 // A rule matches the jobs that meet all of its conditions.
-pub type Rule = List<Condition>
+pub data Rule {
+  conditions: List<Condition>,
+  is_marked: Bool,  // Its comment is # keep.
+  place: Size,      // The position of its line among the exclusions.
+}
 
-pub spec fn meets_all(job: [Int], rule: [Condition]) -> Bool {
-  every condition in rule {
+pub spec fn meets_all(job: [Int], conditions: [Condition]) -> Bool {
+  every condition in conditions {
     condition.axis < job.size and job[condition.axis] == condition.value
   }
 }
 
+pub spec fn is_matched(job: [Int], rule: Rule) -> Bool { meets_all(job, rule.conditions) }
+
 pub spec fn is_excluded(job: [Int], rules: [Rule]) -> Bool {
-  any rule in rules { meets_all(job, rule) }
+  any rule in rules { is_matched(job, rule) }
 }
 
-pub spec fn matches_no_job(matrix: Matrix, rule: [Condition]) -> Bool {
-  every job: Job { not (is_job(matrix.axes, job) and meets_all(job, rule)) }
+pub spec fn matches_no_job(matrix: Matrix, rule: Rule) -> Bool {
+  every job: Job { not (is_job(matrix.axes, job) and is_matched(job, rule)) }
 }
 
-pub fn matches(rule: [Condition], job: [Int]) -> Bool {
-  claim result == meets_all(job, rule)
+pub fn matches(conditions: [Condition], job: [Int]) -> Bool {
+  claim result == meets_all(job, conditions)
 
-  rule.all(condition => job.get(condition.axis) == condition.value)
+  conditions.all(condition => job.get(condition.axis) == condition.value)
 }
 
-// Sorts each rule's conditions, for a pass over the jobs. Neighboring jobs differ in their last
-// axes, so a rule then fails at the same condition for long stretches, which makes a pass several
-// times faster.
-pub fn in_axis_order(rules: [Rule]) -> List<Rule> {
+// Just each rule's conditions, sorted for a pass over the jobs. Neighboring jobs differ in their
+// last axes, so a rule then fails at the same condition for long stretches, which makes a pass
+// several times faster.
+pub fn in_axis_order(rules: [Rule]) -> List<List<Condition>> {
   claim result.size == rules.size
   claim every at, rule in rules {
-    every job: Job { meets_all(job, result[at]) == meets_all(job, rule) }
+    every job: Job { meets_all(job, result[at]) == is_matched(job, rule) }
   }
 
-  rules.map(rule => rule.sorted_by(condition => condition.axis))
+  rules.map(rule => rule.conditions.sorted_by(condition => condition.axis))
 }
 
 pub spec fn are_removed(matrix: Matrix, rules: [Rule], jobs: [Job]) -> Bool {
@@ -70,7 +76,11 @@ pub fn select_jobs(matrix: Matrix, rules: [Rule]) -> Selection {
       removed.has(done) == (matrix.jobs[..at].has(done) and is_excluded(done, rules))
     }
 
-    if ordered.any(rule => matches(rule, job)) { removed.push(job) } else { remaining.push(job) }
+    if ordered.any(conditions => matches(conditions, job)) {
+      removed.push(job)
+    } else {
+      remaining.push(job)
+    }
   }
 
   Selection { remaining, removed }

@@ -12,16 +12,25 @@ pub fn two_by_two() -> Matrix {
   ])
 }
 
+// `marked` has the positions of the rules that are marked to keep.
+pub fn rules_with(conditions: [List<Condition>], marked: [Int] = []) -> List<Rule> {
+  List.filled_by(conditions.size, place => Rule {
+    conditions: conditions[place],
+    is_marked: marked.has(place),
+    place,
+  })
+}
+
 test "with no rules, every job remains" {
   expect select_jobs(two_by_two(), []) == Selection { remaining: two_by_two().jobs, removed: [] }
 }
 
 test "a rule removes the jobs that meet all of its conditions" {
-  expect select_jobs(two_by_two(), [[windows, arm64]])
+  expect select_jobs(two_by_two(), rules_with([[windows, arm64]]))
     == Selection { remaining: [[0, 0], [0, 1], [1, 0]], removed: [[1, 1]] }
 }
 
 test "a job that two rules match is removed once" {
-  expect select_jobs(two_by_two(), [[linux], [x64]])
+  expect select_jobs(two_by_two(), rules_with([[linux], [x64]]))
     == Selection { remaining: [[1, 1]], removed: [[0, 0], [0, 1], [1, 0]] }
 }

@@ -5,13 +5,13 @@ import system
 import user
 import ./backup { Backup }
 import ./draft
-import ./exclusions
+import ./exclusions { Rule }
 import ./matrix { Job, Matrix, has_no_repeats, is_job }
 import ./matrix_file { MatrixFile }
 import ./needless
 import ./question
 import ./report { Listing }
-import ./rule_list { RuleList }
+import ./rule_list
 import ./session
 import ./syntax
 
@@ -94,7 +94,7 @@ fn listing_of(file: MatrixFile) -> Listing {
 }
 
 // If any are rejected, it says why and returns none.
-fn rules_of(file: MatrixFile) -> RuleList? {
+fn rules_of(file: MatrixFile) -> List<Rule>? {
   rule_list.read(file.axes, file.exclusions) catch rejected {
     io.print_error(report.rejections(listing_of(file), rejected).join("\n"))
     none
@@ -122,8 +122,8 @@ fn print_jobs(file: MatrixFile) -> u8 {
     }
   }
 
-  list = rules_of(file) else return 1
-  selection = exclusions.select_jobs(Matrix.new(file.axes), list.rules)
+  rules = rules_of(file) else return 1
+  selection = exclusions.select_jobs(Matrix.new(file.axes), rules)
   session.print_lines(selection.remaining.map(job => syntax.job_line(file.axes, job)))
   0
 }
@@ -138,10 +138,10 @@ fn check(file: MatrixFile) -> u8 {
         and needless.unmarked_rules_matter(file.axes, file.exclusions))
   }
 
-  list = rules_of(file) else return 1
+  rules = rules_of(file) else return 1
   matrix = Matrix.new(file.axes)
-  selection = exclusions.select_jobs(matrix, list.rules)
-  findings = report.findings_on(matrix, listing_of(file), list, selection)
+  selection = exclusions.select_jobs(matrix, rules)
+  findings = report.findings_on(matrix, listing_of(file), rules, selection)
   session.print_lines(findings.lines)
   if findings.needless.is_empty() { 0 } else { 1 }
 }

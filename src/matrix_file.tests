@@ -151,15 +151,15 @@ test "only the file's own byte order mark is dropped" {
 }
 
 // What a file's lines are made of, including all that could be mistaken for a line's edge.
-table Piece | text: Str {
-  os        | "os: a, b"
-  arch      | "arch: x"
-  rule      | "os=a"
-  divider   | "[exclude]"
-  comment   | " # why"
-  space     | " "
-  mark      | "\u{feff}"
-  cr        | "\r"
+table Piece       | text: Str {
+  os              | "os: a, b"
+  arch            | "arch: x"
+  rule            | "os=a"
+  divider         | "[exclude]"
+  comment         | " # why"
+  space           | " "
+  byte_order_mark | "\u{feff}"
+  cr              | "\r"
 }
 
 fn written(pieces: [Piece]) -> Text { pieces.map(piece => piece.text).join("") }

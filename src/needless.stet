@@ -1,10 +1,10 @@
 // The lines of an exclusion list whose rules are unmarked, and dead, covered or redundant.
-import ./exclusions { is_excluded, meets_all }
-import ./matrix { Axis, Job, Matrix, is_job }
-import ./rule_list { RuleList, is_read_from, line_matches, lines_remove }
-import ./syntax { has_mark, terms_of }
-import ./verdicts/verdict { Verdict, keeps_enough, keeps_no_more }
+import ./exclusions { Rule, is_excluded, is_matched }
 import ./lists { is_rising }
+import ./matrix { Axis, Job, Matrix, is_job }
+import ./rule_list { are_in_line_order, are_read_from, has_rule_at, line_matches, lines_remove }
+import ./syntax { has_mark, terms_of }
+import ./verdicts/verdict { Verdict, is_needless, enough_stay, no_more_stay }
 
 spec fn has_unmarked_rule(line: Str) -> Bool { terms_of(line).size > 0 and not has_mark(line) }
 
@@ -58,22 +58,22 @@ pub spec fn can_go(axes: [Axis], lines: [Text], gone: [Int]) -> Bool {
     }
 }
 
-spec fn are_places(gone: [Int], list: RuleList, verdicts: [Verdict]) -> Bool {
-  verdicts.size <= list.places.size
-    and (every place in gone { list.places[..verdicts.size].has(place) })
+spec fn are_places(gone: [Int], rules: [Rule], verdicts: [Verdict]) -> Bool {
+  verdicts.size <= rules.size
+    and (every place in gone { has_rule_at(rules[..verdicts.size], place) })
     and every at, verdict in verdicts {
-      gone.has(list.places[at]) == (verdict is not :kept and not list.marks[at])
+      gone.has(rules[at].place) == (verdict is not :stays and not rules[at].is_marked)
     }
 }
 
 // The positions of the needless rules' lines.
-pub fn places(list: RuleList, verdicts: [Verdict]) -> List<Size> {
-  require verdicts.size == list.rules.size
-  claim if is_rising(list.places) { are_places(result, list, verdicts) }
+pub fn places(rules: [Rule], verdicts: [Verdict]) -> List<Size> {
+  require verdicts.size == rules.size
+  claim if are_in_line_order(rules) { are_places(result, rules, verdicts) }
 
   var found = List<Size>()
-  for at, verdict in verdicts {
-    if verdict is not :kept and not list.marks[at] { found.push(list.places[at]) }
+  for at, rule in rules {
+    if is_needless(rule, verdicts[at]) { found.push(rule.place) }
   }
 
   found
@@ -83,36 +83,38 @@ pub fn places(list: RuleList, verdicts: [Verdict]) -> List<Size> {
 pub proof fn the_places_can_go(
   matrix: Matrix,
   lines: [Text],
-  list: RuleList,
+  rules: [Rule],
   verdicts: [Verdict],
   gone: [Size],
 ) {
-  require is_read_from(list, matrix.axes, lines)
-  require keeps_enough(matrix, list.rules, verdicts)
-  require keeps_no_more(matrix, list.rules, list.marks, verdicts)
-  require are_places(gone, list, verdicts)
+  require are_read_from(rules, matrix.axes, lines)
+  require enough_stay(matrix, rules, verdicts)
+  require no_more_stay(matrix, rules, verdicts)
+  require are_places(gone, rules, verdicts)
   claim can_go(matrix.axes, lines, gone)
 
   prove only_unmarked_rules_go(lines, gone)
   prove every job: Job {
     if is_job(matrix.axes, job) and lines_remove(matrix.axes, lines, job) {
-      is_excluded(job, list.rules)
+      is_excluded(job, rules)
     }
   }
 
   prove leaves_enough(matrix.axes, lines, gone)
-  prove every at, place in list.places {
-    if verdicts[at] is :kept and not list.marks[at] {
-      still_matters(matrix.axes, lines, gone, place)
+  prove every at, rule in rules {
+    if verdicts[at] is :stays and not rule.is_marked {
+      still_matters(matrix.axes, lines, gone, rule.place)
     }
   }
 
-  prove every place in list.places {
-    gone.has(place) or has_mark(lines[place]) or still_matters(matrix.axes, lines, gone, place)
+  prove every rule in rules {
+    gone.has(rule.place)
+      or has_mark(lines[rule.place])
+      or still_matters(matrix.axes, lines, gone, rule.place)
   }
 
   prove every place, line in lines {
-    has_unmarked_rule(line) == (list.places.has(place) and not has_mark(line))
+    has_unmarked_rule(line) == (has_rule_at(rules, place) and not has_mark(line))
   }
 }
 

@@ -1,9 +1,9 @@
 // The words that the maintainer reads about a list of exclusions.
 import printf
-import ./exclusions { Selection }
+import ./exclusions { Rule, Selection }
 import ./matrix { Matrix }
 import ./needless
-import ./rule_list { Fault, Rejected, RuleList }
+import ./rule_list { Fault, Rejected }
 import ./syntax
 import ./verdicts/judge { judge }
 import ./verdicts/verdict { Verdict }
@@ -59,147 +59,147 @@ spec fn names_the_needless(findings: Findings, matrix: Matrix, lines: [Text]) ->
 // The findings are apart from the jobs, since they're also shown when the editor reopens.
 pub data Report { removed_jobs: List<Text>, findings: Findings }
 
-pub fn review(matrix: Matrix, listing: Listing, list: RuleList) -> Report {
+pub fn review(matrix: Matrix, listing: Listing, rules: [Rule]) -> Report {
   // The report has all that `select_jobs` and `judge` find, and nothing else.
-  spec jobs = exclusions.select_jobs(matrix, list.rules)
+  spec jobs = exclusions.select_jobs(matrix, rules)
   claim result.removed_jobs
     == ["Removed jobs: {jobs.removed.size}".bytes]
       + jobs.removed.map(job => "  ".bytes + syntax.written_job(matrix.axes, job))
-  claim result.findings == findings_on(matrix, listing, list, jobs)
-  claim if rule_list.is_read_from(list, matrix.axes, listing.lines) {
+  claim result.findings == findings_on(matrix, listing, rules, jobs)
+  claim if rule_list.are_read_from(rules, matrix.axes, listing.lines) {
     names_the_needless(result.findings, matrix, listing.lines)
   }
 
-  selection = exclusions.select_jobs(matrix, list.rules)
+  selection = exclusions.select_jobs(matrix, rules)
   var removed_jobs: List<Text> = ["Removed jobs: {selection.removed.size}"]
   for job in selection.removed { removed_jobs.push("  {syntax.job_line(matrix.axes, job)}") }
 
-  Report { removed_jobs, findings: findings_on(matrix, listing, list, selection) }
+  Report { removed_jobs, findings: findings_on(matrix, listing, rules, selection) }
 }
 
-pub fn findings_on(matrix: Matrix, listing: Listing, list: RuleList, jobs: Selection) -> Findings {
-  proved require exclusions.are_removed(matrix, list.rules, jobs.removed)
-  spec judged = judge(matrix, list.rules, list.marks, jobs.removed)
+pub fn findings_on(matrix: Matrix, listing: Listing, rules: [Rule], jobs: Selection) -> Findings {
+  proved require exclusions.are_removed(matrix, rules, jobs.removed)
+  spec judged = judge(matrix, rules, jobs.removed)
   claim result.lines
-    == dead_section(listing, list, judged)
-      + covered_section(listing, list, judged)
-      + redundant_section(listing, list, judged)
+    == dead_section(listing, rules, judged)
+      + covered_section(listing, rules, judged)
+      + redundant_section(listing, rules, judged)
       + ["Remaining jobs: {jobs.remaining.size} of {matrix.jobs.size}".bytes]
-  claim result.needless == needless.places(list, judged)
-  claim if rule_list.is_read_from(list, matrix.axes, listing.lines) {
+  claim result.needless == needless.places(rules, judged)
+  claim if rule_list.are_read_from(rules, matrix.axes, listing.lines) {
     names_the_needless(result, matrix, listing.lines)
   } by {
-    needless.the_places_can_go(matrix, listing.lines, list, judged, result.needless)
+    needless.the_places_can_go(matrix, listing.lines, rules, judged, result.needless)
     needless.none_go_if_all_matter(matrix.axes, listing.lines, result.needless)
   }
 
-  verdicts = judge(matrix, list.rules, list.marks, jobs.removed)
-  var lines = dead_rules(listing, list, verdicts)
-    + covered_rules(listing, list, verdicts)
-    + redundant_rules(listing, list, verdicts)
+  verdicts = judge(matrix, rules, jobs.removed)
+  var lines = dead_rules(listing, rules, verdicts)
+    + covered_rules(listing, rules, verdicts)
+    + redundant_rules(listing, rules, verdicts)
   lines.push("Remaining jobs: {jobs.remaining.size} of {matrix.jobs.size}")
-  Findings { lines, needless: needless.places(list, verdicts) }
+  Findings { lines, needless: needless.places(rules, verdicts) }
 }
 
-spec fn rule_citation(listing: Listing, list: RuleList, rule: Int) -> [u8] {
-  citation(listing, list.places.get(rule) else -1)
+spec fn rule_citation(listing: Listing, rules: [Rule], at: Int) -> [u8] {
+  citation(listing, rules.get(at)?.place else -1)
 }
 
-spec fn dead_entries(listing: Listing, list: RuleList, verdicts: [Verdict]) -> List<List<u8>> {
+spec fn dead_entries(listing: Listing, rules: [Rule], verdicts: [Verdict]) -> List<List<u8>> {
   last = verdicts.last() else return []
   at = verdicts.size - 1
-  earlier = dead_entries(listing, list, verdicts[..at])
-  if last is :dead { earlier + ["  ".bytes + rule_citation(listing, list, at)] } else { earlier }
+  earlier = dead_entries(listing, rules, verdicts[..at])
+  if last is :dead { earlier + ["  ".bytes + rule_citation(listing, rules, at)] } else { earlier }
 }
 
-spec fn dead_section(listing: Listing, list: RuleList, verdicts: [Verdict]) -> List<List<u8>> {
+spec fn dead_section(listing: Listing, rules: [Rule], verdicts: [Verdict]) -> List<List<u8>> {
   count = verdicts.count(verdict => verdict is :dead)
-  ["Dead rules: ".bytes + signed_decimal(count)] + dead_entries(listing, list, verdicts)
+  ["Dead rules: ".bytes + signed_decimal(count)] + dead_entries(listing, rules, verdicts)
 }
 
-fn dead_rules(listing: Listing, list: RuleList, verdicts: [Verdict]) -> List<Text> {
-  claim result == dead_section(listing, list, verdicts)
+fn dead_rules(listing: Listing, rules: [Rule], verdicts: [Verdict]) -> List<Text> {
+  claim result == dead_section(listing, rules, verdicts)
 
   var lines: List<Text> = ["Dead rules: {verdicts.count(verdict => verdict is :dead)}"]
   spec heading = lines
   for at, verdict in verdicts {
-    invariant lines == heading + dead_entries(listing, list, verdicts[..at])
+    invariant lines == heading + dead_entries(listing, rules, verdicts[..at])
 
-    if verdict is :dead { lines.push("  {listing.cite(list.places[at])}") }
+    if verdict is :dead { lines.push("  {listing.cite(rules[at].place)}") }
   }
 
   lines
 }
 
-spec fn covered_entries(listing: Listing, list: RuleList, verdicts: [Verdict]) -> List<List<u8>> {
+spec fn covered_entries(listing: Listing, rules: [Rule], verdicts: [Verdict]) -> List<List<u8>> {
   last = verdicts.last() else return []
   at = verdicts.size - 1
-  earlier = covered_entries(listing, list, verdicts[..at])
+  earlier = covered_entries(listing, rules, verdicts[..at])
   :covered(broad) = last else return earlier
   earlier
-    + ["  ".bytes + rule_citation(listing, list, at)]
-    + ["    covered by ".bytes + rule_citation(listing, list, broad)]
+    + ["  ".bytes + rule_citation(listing, rules, at)]
+    + ["    covered by ".bytes + rule_citation(listing, rules, broad)]
 }
 
-spec fn covered_section(listing: Listing, list: RuleList, verdicts: [Verdict]) -> List<List<u8>> {
+spec fn covered_section(listing: Listing, rules: [Rule], verdicts: [Verdict]) -> List<List<u8>> {
   count = verdicts.count(verdict => verdict is :covered(_))
-  ["Covered rules: ".bytes + signed_decimal(count)] + covered_entries(listing, list, verdicts)
+  ["Covered rules: ".bytes + signed_decimal(count)] + covered_entries(listing, rules, verdicts)
 }
 
-fn covered_rules(listing: Listing, list: RuleList, verdicts: [Verdict]) -> List<Text> {
-  claim result == covered_section(listing, list, verdicts)
+fn covered_rules(listing: Listing, rules: [Rule], verdicts: [Verdict]) -> List<Text> {
+  claim result == covered_section(listing, rules, verdicts)
 
   var lines: List<Text> = ["Covered rules: {verdicts.count(verdict => verdict is :covered(_))}"]
   spec heading = lines
   for at, verdict in verdicts {
-    invariant lines == heading + covered_entries(listing, list, verdicts[..at])
+    invariant lines == heading + covered_entries(listing, rules, verdicts[..at])
 
     :covered(broad) = verdict else continue
-    lines.push("  {listing.cite(list.places[at])}")
-    lines.push("    covered by {listing.cite(list.places[broad])}")
+    lines.push("  {listing.cite(rules[at].place)}")
+    lines.push("    covered by {listing.cite(rules[broad].place)}")
   }
 
   lines
 }
 
-spec fn line_numbers(listing: Listing, list: RuleList, rules: [Int]) -> [u8] {
-  numbers = rules.map(rule => signed_decimal(listing.first_line + (list.places.get(rule) else -1)))
-  (if rules.size == 1 { "line " } else { "lines " }).bytes + numbers.join(", ")
+spec fn line_numbers(listing: Listing, rules: [Rule], sharers: [Int]) -> [u8] {
+  numbers = sharers.map(at => signed_decimal(listing.first_line + (rules.get(at)?.place else -1)))
+  (if sharers.size == 1 { "line " } else { "lines " }).bytes + numbers.join(", ")
 }
 
-fn name_lines(listing: Listing, list: RuleList, rules: [Size]) -> Text {
-  claim result == line_numbers(listing, list, rules)
+fn name_lines(listing: Listing, rules: [Rule], sharers: [Size]) -> Text {
+  claim result == line_numbers(listing, rules, sharers)
 
-  numbers = rules.map(rule => "{listing.first_line + list.places[rule]}").join(", ")
-  if rules.size == 1 { "line {numbers}" } else { "lines {numbers}" }
+  numbers = sharers.map(at => "{listing.first_line + rules[at].place}").join(", ")
+  if sharers.size == 1 { "line {numbers}" } else { "lines {numbers}" }
 }
 
-spec fn redundant_entries(listing: Listing, list: RuleList, verdicts: [Verdict]) -> List<List<u8>> {
+spec fn redundant_entries(listing: Listing, rules: [Rule], verdicts: [Verdict]) -> List<List<u8>> {
   last = verdicts.last() else return []
   at = verdicts.size - 1
-  earlier = redundant_entries(listing, list, verdicts[..at])
+  earlier = redundant_entries(listing, rules, verdicts[..at])
   :redundant(sharers) = last else return earlier
   earlier
-    + ["  ".bytes + rule_citation(listing, list, at)]
-    + ["    also removed by ".bytes + line_numbers(listing, list, sharers)]
+    + ["  ".bytes + rule_citation(listing, rules, at)]
+    + ["    also removed by ".bytes + line_numbers(listing, rules, sharers)]
 }
 
-spec fn redundant_section(listing: Listing, list: RuleList, verdicts: [Verdict]) -> List<List<u8>> {
+spec fn redundant_section(listing: Listing, rules: [Rule], verdicts: [Verdict]) -> List<List<u8>> {
   count = verdicts.count(verdict => verdict is :redundant(_))
-  ["Redundant rules: ".bytes + signed_decimal(count)] + redundant_entries(listing, list, verdicts)
+  ["Redundant rules: ".bytes + signed_decimal(count)] + redundant_entries(listing, rules, verdicts)
 }
 
-fn redundant_rules(listing: Listing, list: RuleList, verdicts: [Verdict]) -> List<Text> {
-  claim result == redundant_section(listing, list, verdicts)
+fn redundant_rules(listing: Listing, rules: [Rule], verdicts: [Verdict]) -> List<Text> {
+  claim result == redundant_section(listing, rules, verdicts)
 
   var lines: List<Text> = ["Redundant rules: {verdicts.count(verdict => verdict is :redundant(_))}"]
   spec heading = lines
   for at, verdict in verdicts {
-    invariant lines == heading + redundant_entries(listing, list, verdicts[..at])
+    invariant lines == heading + redundant_entries(listing, rules, verdicts[..at])
 
     :redundant(sharers) = verdict else continue
-    lines.push("  {listing.cite(list.places[at])}")
-    lines.push("    also removed by {name_lines(listing, list, sharers)}")
+    lines.push("  {listing.cite(rules[at].place)}")
+    lines.push("    also removed by {name_lines(listing, rules, sharers)}")
   }
 
   lines

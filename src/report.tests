@@ -8,8 +8,8 @@ fn sample_axes() -> List<Axis> {
 fn report_on(lines: [Text], first_line: Int, axes: [Axis]) -> List<Text> {
   listing = Listing { lines, first_line }
   matrix = Matrix.new(axes)
-  list = rule_list.read(matrix.axes, lines) catch rejected { return rejections(listing, rejected) }
-  report = review(matrix, listing, list)
+  rules = rule_list.read(matrix.axes, lines) catch rejected { return rejections(listing, rejected) }
+  report = review(matrix, listing, rules)
   report.removed_jobs + report.findings.lines
 }
 

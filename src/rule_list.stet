@@ -1,13 +1,8 @@
 // Turns the lines of an exclusion list into rules, or rejects them.
-import ./exclusions { Condition, Rule, is_excluded, meets_all }
+import ./exclusions { Condition, Rule, is_excluded, is_matched }
+import ./lists { is_rising }
 import ./matrix { Axis, Job, is_job, is_unambiguous }
 import ./syntax { Term, has_mark, terms_of }
-import ./lists { is_rising }
-
-// For each rule, `places` has the position of its line, and `marks` says whether it's marked to
-// keep. Blank lines and comments have no rule.
-pub data RuleList { rules: List<Rule>, places: List<Size>, marks: List<Bool> }
-  where rules.size == places.size and rules.size == marks.size
 
 // An unknown value holds the axis that lacks it.
 pub type Fault = malformed | unknown_axis(Text) | unknown_value(Axis, Text)
@@ -52,9 +47,10 @@ spec fn stands_for(condition: Condition, axes: [Axis], term: Term) -> Bool {
     and term.value == value
 }
 
-// The rule has one condition for each term, and no others.
-spec fn spells(terms: [Term], axes: [Axis], rule: [Condition]) -> Bool {
-  rule.size == terms.size and every at, term in terms { stands_for(rule[at], axes, term) }
+// There's one condition for each term, and no others.
+spec fn spells(terms: [Term], axes: [Axis], conditions: [Condition]) -> Bool {
+  conditions.size == terms.size
+    and every at, term in terms { stands_for(conditions[at], axes, term) }
 }
 
 fn condition_for(axes: [Axis], term: Term) -> Condition {
@@ -67,7 +63,7 @@ fn condition_for(axes: [Axis], term: Term) -> Condition {
   Condition { axis, value }
 }
 
-fn rule_for(axes: [Axis], terms: [Term]) -> Rule {
+fn conditions_for(axes: [Axis], terms: [Term]) -> List<Condition> {
   claim if succeeds {
     spells(terms, axes, result) and every term in terms { is_known(axes, term) }
   }
@@ -76,9 +72,9 @@ fn rule_for(axes: [Axis], terms: [Term]) -> Rule {
     any term in terms { not is_known(axes, term) }
   }
 
-  var rule = List<Condition>()
-  for term in terms { rule.push(condition_for(axes, term)) }
-  rule
+  var conditions = List<Condition>()
+  for term in terms { conditions.push(condition_for(axes, term)) }
+  conditions
 }
 
 spec fn are_bad_lines(axes: [Axis], lines: [Text], problems: [Problem]) -> Bool {
@@ -90,21 +86,28 @@ spec fn are_bad_lines(axes: [Axis], lines: [Text], problems: [Problem]) -> Bool 
     }
 }
 
+pub spec fn are_in_line_order(rules: [Rule]) -> Bool { is_rising(rules.map(rule => rule.place)) }
+
+pub spec fn has_rule_at(rules: [Rule], place: Int) -> Bool {
+  any rule in rules { rule.place == place }
+}
+
 // Each line with terms has one rule, in order, which matches just the jobs that the line does, and
 // is marked if the line is.
-pub spec fn is_read_from(list: RuleList, axes: [Axis], lines: [Text]) -> Bool {
-  is_rising(list.places)
-    and (every place, line in lines { list.places.has(place) == (terms_of(line).size > 0) })
-    and every at, place in list.places {
-      place < lines.size and list.marks[at] == has_mark(lines[place]) and every job: Job {
+pub spec fn are_read_from(rules: [Rule], axes: [Axis], lines: [Text]) -> Bool {
+  are_in_line_order(rules)
+    and (every place, line in lines { has_rule_at(rules, place) == (terms_of(line).size > 0) })
+    and every rule in rules {
+      rule.place < lines.size and rule.is_marked == has_mark(lines[rule.place]) and every job: Job {
         if is_job(axes, job) {
-          meets_all(job, list.rules[at]) == line_matches(axes, lines[place], job)
+          is_matched(job, rule) == line_matches(axes, lines[rule.place], job)
         }
       }
     }
 }
 
-pub fn read(axes: [Axis], lines: [Text]) -> RuleList {
+// Blank lines and comments have no rule.
+pub fn read(axes: [Axis], lines: [Text]) -> List<Rule> {
   claim if succeeds {
     every line in lines { is_valid(axes, line) }
   }
@@ -116,53 +119,52 @@ pub fn read(axes: [Axis], lines: [Text]) -> RuleList {
 
   // Each line that has terms gives one rule, in order, and no other line does.
   claim if succeeds {
-    every place, line in lines { result.places.has(place) == (terms_of(line).size > 0) }
+    every place, line in lines { has_rule_at(result, place) == (terms_of(line).size > 0) }
   }
 
-  claim if succeeds { is_rising(result.places) }
+  claim if succeeds { are_in_line_order(result) }
 
   // Each rule says just what its line does.
   claim if succeeds {
-    every at, place in result.places {
-      place < lines.size and spells(terms_of(lines[place]), axes, result.rules[at])
+    every rule in result {
+      rule.place < lines.size and spells(terms_of(lines[rule.place]), axes, rule.conditions)
     }
   }
 
-  claim if succeeds and is_unambiguous(axes) { is_read_from(result, axes, lines) }
+  claim if succeeds and is_unambiguous(axes) { are_read_from(result, axes, lines) }
 
   // No job is removed that the maintainer didn't name, and none that they named remains.
   claim if succeeds and is_unambiguous(axes) {
     every job: Job {
-      if is_job(axes, job) {
-        is_excluded(job, result.rules) == lines_remove(axes, lines, job)
-      }
+      if is_job(axes, job) { is_excluded(job, result) == lines_remove(axes, lines, job) }
     }
   }
 
-  var rules = List<Rule>(), places = List<Size>(), problems = List<Problem>()
+  var rules = List<Rule>(), problems = List<Problem>()
   for place, line in lines {
     invariant if is_unambiguous(axes) { are_bad_lines(axes, lines[..place], problems) }
 
     invariant if problems.is_empty() {
-      every done in 0..place { places.has(done) == (terms_of(lines[done]).size > 0) }
+      every done in 0..place { has_rule_at(rules, done) == (terms_of(lines[done]).size > 0) }
     }
 
-    invariant rules.size == places.size and is_rising(places)
-    invariant every at, done in places {
-      done < place and spells(terms_of(lines[done]), axes, rules[at])
+    invariant are_in_line_order(rules)
+    invariant every rule in rules {
+      rule.place < place
+        and spells(terms_of(lines[rule.place]), axes, rule.conditions)
+        and rule.is_marked == has_mark(lines[rule.place])
     }
 
     terms = terms_of(line)
     if terms.is_empty() { continue }
-    rule = rule_for(axes, terms) catch fault {
+    conditions = conditions_for(axes, terms) catch fault {
       problems.push(Problem { place, fault })
       continue
     }
 
-    rules.push(rule)
-    places.push(place)
+    rules.push(Rule { conditions, is_marked: has_mark(line), place })
   }
 
   if not problems.is_empty() { fail Rejected { problems } }
-  RuleList { rules, places, marks: places.map(place => has_mark(lines[place])) }
+  rules
 }

@@ -2,15 +2,15 @@ const os = Axis { name: "os", values: ["linux", "macos"] }
 const node = Axis { name: "node", values: ["20", "22"] }
 
 test "each rule remembers its line" {
-  list = read([os, node], ["# old", "node=20, os=macos", "", "os=linux"])
-  expect list.places == [1, 3]
-  expect list.rules[0] == [Condition { axis: 1, value: 0 }, Condition { axis: 0, value: 1 }]
-  expect list.rules[1] == [Condition { axis: 0, value: 0 }]
+  rules = read([os, node], ["# old", "node=20, os=macos", "", "os=linux"])
+  expect rules.map(rule => rule.place) == [1, 3]
+  expect rules[0].conditions == [Condition { axis: 1, value: 0 }, Condition { axis: 0, value: 1 }]
+  expect rules[1].conditions == [Condition { axis: 0, value: 0 }]
 }
 
 test "a rule is marked only by the comment on its own line" {
-  list = read([os, node], ["# keep", "os=macos", "node=20  # keep", "  # keep", "node=22  # old"])
-  expect list.marks == [false, true, false]
+  rules = read([os, node], ["# keep", "os=macos", "node=20  # keep", "  # keep", "node=22  # old"])
+  expect rules.map(rule => rule.is_marked) == [false, true, false]
 }
 
 fn problems_in(lines: [Text]) -> List<Problem> {
@@ -44,6 +44,6 @@ test "a stray comma isn't a rule" {
 test "a long rule keeps all of its conditions" {
   axes = List.filled_by(each(5, 300), at => Axis { name: "a{at}", values: ["x", "y"] })
   line = axes.map(axis => "{axis.name}=y").join(", ")
-  expect read(axes, [line]).rules
+  expect read(axes, [line]).map(rule => rule.conditions)
     == [List.filled_by(axes.size, axis => Condition { axis, value: 1 })]
 }

@@ -5,12 +5,13 @@ import io
 import user
 import ./backup { Backup }
 import ./draft
+import ./exclusions { Rule }
 import ./matrix { Axis, Matrix, is_unambiguous }
 import ./matrix_file { MatrixFile }
 import ./needless
 import ./question { Choice }
 import ./report { Findings, Listing }
-import ./rule_list { RuleList }
+import ./rule_list
 
 pub type Outcome = saved | not_accepted
 
@@ -172,9 +173,9 @@ fn open_editor(axes: [Axis], shown: [Text], findings: [Text]) -> List<Text> {
 }
 
 // All that's been printed is the whole report on these lines, and none of it was lost.
-spec fn has_printed_report(matrix: Matrix, lines: [Text], list: RuleList) -> Bool {
+spec fn has_printed_report(matrix: Matrix, lines: [Text], rules: [Rule]) -> Bool {
   listing = Listing { lines, first_line: draft.first_exclusion_line(matrix.axes) }
-  reviewed = report.review(matrix, listing, list)
+  reviewed = report.review(matrix, listing, rules)
   io.printed() == as_output(reviewed.removed_jobs) + as_output(reviewed.findings.lines)
     and io.with_stdout never failed
 }
@@ -185,8 +186,8 @@ fn review_and_ask(matrix: Matrix, lines: [Text], edit findings: Findings) -> Cho
 
   // Accepting is offered only below the report, and whenever the rules can be read.
   claim before question.ask(choices) {
-    if rule_list.read(matrix.axes, lines) returns list {
-      choices.has(:accept) and has_printed_report(matrix, lines, list)
+    if rule_list.read(matrix.axes, lines) returns rules {
+      choices.has(:accept) and has_printed_report(matrix, lines, rules)
     } else {
       not choices.has(:accept)
     }
@@ -215,13 +216,13 @@ fn review_and_ask(matrix: Matrix, lines: [Text], edit findings: Findings) -> Cho
   }
 
   listing = Listing { lines, first_line: draft.first_exclusion_line(matrix.axes) }
-  list = rule_list.read(matrix.axes, lines) catch rejected {
+  rules = rule_list.read(matrix.axes, lines) catch rejected {
     findings = Findings { lines: report.rejections(listing, rejected) }
     print_lines(findings.lines)
     return question.ask([:edit_again, :quit])
   }
 
-  reviewed = report.review(matrix, listing, list)
+  reviewed = report.review(matrix, listing, rules)
   findings = reviewed.findings
   print_lines(reviewed.removed_jobs)
   print_lines(findings.lines)

@@ -82,13 +82,13 @@ test "comments in the file that look like the program's own are kept" with scena
 }
 
 // What a comment is made of, including all that could be mistaken for a marker or a line's edge.
-table Piece | text: Str {
-  bar       | "|"
-  hash      | "#"
-  space     | " "
-  cr        | "\r"
-  mark      | "\u{feff}"
-  heading   | "| The matrix's axes:"
+table Piece       | text: Str {
+  bar             | "|"
+  hash            | "#"
+  space           | " "
+  cr              | "\r"
+  byte_order_mark | "\u{feff}"
+  heading         | "| The matrix's axes:"
 }
 
 type Comment = List<Piece> where it.size <= 3

@@ -1,18 +1,18 @@
 // Finds the rules that match no job.
-import ../exclusions { Condition, matches_no_job }
+import ../exclusions { Rule, matches_no_job }
 import ../matrix { Matrix }
 import ./overlap { adjust_to_share, agree }
 
 // The jobs are a full product, so the conditions settle this without a search.
-pub fn is_dead(matrix: Matrix, rule: [Condition]) -> Bool {
+pub fn is_dead(matrix: Matrix, rule: Rule) -> Bool {
   claim result == matches_no_job(matrix, rule)
 
-  is_in_range = rule.all(
+  is_in_range = rule.conditions.all(
     condition => matrix.axes.get(condition.axis) is some(axis)
       and condition.value < axis.values.size
   )
   if matrix.jobs.is_empty() or not is_in_range or not agree(rule, rule) { return true }
 
-  proof adjust_to_share(matrix, matrix.jobs[0], rule, [])
+  proof adjust_to_share(matrix, matrix.jobs[0], rule, Rule { ..rule, conditions: [] })
   false
 }

@@ -1,5 +1,5 @@
 // Finds the rules that several others make needless together.
-import ../exclusions { Condition, Rule, in_axis_order, matches, meets_all }
+import ../exclusions { Rule, in_axis_order, is_matched, matches }
 import ../lists { is_rising }
 import ../matrix { Job }
 import ./overlap { agree, never_clash }
@@ -9,59 +9,43 @@ import ./verdict { Verdict }
 // turns go from the last rule to the first.
 spec fn has_stand_in(job: [Int], rules: [Rule], verdicts: [Verdict], at: Int) -> Bool {
   any other, rule in rules {
-    meets_all(job, rule)
+    is_matched(job, rule)
       and other < verdicts.size
-      and ((other != at and verdicts[other] is :kept)
+      and ((other != at and verdicts[other] is :stays)
         or (other < at and verdicts[other] is :redundant(_)))
   }
 }
 
 // Of the rules that aren't dead or covered, just the unmarked ones with a stand-in for each job are
 // redundant.
-pub spec fn finds_the_redundant(
-  jobs: [Job],
-  rules: [Rule],
-  marks: [Bool],
-  verdicts: [Verdict],
-) -> Bool {
-  verdicts.size == rules.size and marks.size == rules.size and every at, verdict in verdicts {
-    if verdict is :kept | :redundant(_) {
+pub spec fn finds_the_redundant(jobs: [Job], rules: [Rule], verdicts: [Verdict]) -> Bool {
+  verdicts.size == rules.size and every at, verdict in verdicts {
+    if verdict is :stays | :redundant(_) {
       (verdict is :redundant(_))
-        == (not marks[at] and every job in jobs {
-          if meets_all(job, rules[at]) { has_stand_in(job, rules, verdicts, at) }
+        == (not rules[at].is_marked and every job in jobs {
+          if is_matched(job, rules[at]) { has_stand_in(job, rules, verdicts, at) }
         })
     }
   }
 }
 
-// The first rule to match the job is either kept, or has a stand-in that is.
-pub proof fn a_kept_rule_matches(
-  job: Job,
-  jobs: [Job],
-  rules: [Rule],
-  marks: [Bool],
-  verdicts: [Verdict],
-) {
-  require finds_the_redundant(jobs, rules, marks, verdicts) and jobs.has(job)
+// The first rule to match the job either stays, or has a stand-in that does.
+pub proof fn a_staying_rule_matches(job: Job, jobs: [Job], rules: [Rule], verdicts: [Verdict]) {
+  require finds_the_redundant(jobs, rules, verdicts) and jobs.has(job)
   require any at, rule in rules {
-    verdicts[at] is :kept | :redundant(_) and meets_all(job, rule)
+    verdicts[at] is :stays | :redundant(_) and is_matched(job, rule)
   }
 
-  claim any at in 0..rules.size { verdicts[at] is :kept and meets_all(job, rules[at]) }
+  claim any at in 0..rules.size { verdicts[at] is :stays and is_matched(job, rules[at]) }
 }
 
-// Changes :kept to :redundant wherever the other rules make it so.
-pub fn with_redundant(
-  rules: [Rule],
-  marks: [Bool],
-  earlier: [Verdict],
-  jobs: [Job],
-) -> List<Verdict> {
-  require earlier.size == rules.size and marks.size == rules.size
+// Changes :stays to :redundant wherever the other rules make it so.
+pub fn with_redundant(rules: [Rule], earlier: [Verdict], jobs: [Job]) -> List<Verdict> {
+  require earlier.size == rules.size
   proved require every verdict in earlier { verdict is not :redundant(_) }
-  claim finds_the_redundant(jobs, rules, marks, result)
+  claim finds_the_redundant(jobs, rules, result)
   claim every at, verdict in earlier {
-    if verdict is :kept { result[at] is :kept | :redundant(_) } else { result[at] == verdict }
+    if verdict is :stays { result[at] is :stays | :redundant(_) } else { result[at] == verdict }
   }
 
   claim every at, verdict in result {
@@ -69,30 +53,28 @@ pub fn with_redundant(
       is_rising(sharers) and every other: Size {
         sharers.has(other)
           == (other < rules.size
-            and result[other] is :kept
+            and result[other] is :stays
             and never_clash(rules[at], rules[other]))
       }
     }
   }
 
-  candidates = List.filled_by(rules.size, at => Size(at)).filter(at => earlier[at] is :kept)
+  candidates = List.filled_by(rules.size, at => Size(at)).filter(at => earlier[at] is :stays)
   prove every at: Size {
-    candidates.has(at) == (at < rules.size and earlier[at] is :kept)
+    candidates.has(at) == (at < rules.size and earlier[at] is :stays)
   }
 
-  ordered = in_axis_order(rules)
-  staying = staying_rules(ordered, marks, candidates, jobs)
+  staying = staying_rules(rules, candidates, jobs)
   verdicts = List.filled_by(rules.size, at => {
-    if earlier[at] is not :kept or staying.has(at) { return earlier[at] }
+    if earlier[at] is not :stays or staying.has(at) { return earlier[at] }
     Verdict.redundant(agreeing(rules, staying, rules[at]))
   })
 
-  prove every at, verdict in verdicts { (verdict is :kept) == staying.has(at) }
-  prove every at, verdict in verdicts { (verdict is :kept | :redundant(_)) == candidates.has(at) }
+  prove every at, verdict in verdicts { (verdict is :stays) == staying.has(at) }
+  prove every at, verdict in verdicts { (verdict is :stays | :redundant(_)) == candidates.has(at) }
   prove every at in 0..rules.size {
     every job in jobs {
-      has_stand_in(job, rules, verdicts, at)
-        == has_other_rule(job, ordered, at, candidates, staying)
+      has_stand_in(job, rules, verdicts, at) == has_other_rule(job, rules, at, candidates, staying)
     }
   }
 
@@ -100,7 +82,7 @@ pub fn with_redundant(
 }
 
 // Two rules that aren't dead share a job exactly when they agree.
-fn agreeing(rules: [Rule], among: [Size], rule: [Condition]) -> List<Size> {
+fn agreeing(rules: [Rule], among: [Size], rule: Rule) -> List<Size> {
   proved require is_rising(among) and every at in among { at < rules.size }
   claim is_rising(result)
   claim every at: Size {
@@ -120,40 +102,45 @@ spec fn has_other_rule(
   staying: [Int],
 ) -> Bool {
   any other, rule in rules {
-    meets_all(job, rule)
+    is_matched(job, rule)
       and ((other < tried and candidates.has(other)) or (other > tried and staying.has(other)))
   }
 }
 
 // Tries the candidates from the last to the first, and returns those that are marked or aren't
 // redundant. Both lists have positions in `rules`.
-fn staying_rules(rules: [Rule], marks: [Bool], candidates: [Size], jobs: [Job]) -> List<Size> {
-  require marks.size == rules.size
+fn staying_rules(rules: [Rule], candidates: [Size], jobs: [Job]) -> List<Size> {
   proved require is_rising(candidates) and every at in candidates { at < rules.size }
   claim is_rising(result) and every at in result { candidates.has(at) }
   claim every at in candidates {
     result.has(at)
-      == (marks[at] or any job in jobs {
-        meets_all(job, rules[at]) and not has_other_rule(job, rules, at, candidates, result)
+      == (rules[at].is_marked or any job in jobs {
+        is_matched(job, rules[at]) and not has_other_rule(job, rules, at, candidates, result)
       })
   }
 
   // When a rule has its turn, no earlier one has been set aside. So it can only be needed for a job
   // that it's the first to match, and each job meets each rule at most once, however they overlap.
   groups = jobs_by_first_rule(rules, candidates, jobs)
+  ordered = in_axis_order(rules)
   var staying = List<Size>()
   for turn, at in reverse candidates {
     invariant is_rising(staying) and every later in staying { candidates[turn..].has(later) }
     invariant every tried in candidates[turn..] {
       staying.has(tried)
-        == (marks[tried] or any job in jobs {
-          meets_all(job, rules[tried])
+        == (rules[tried].is_marked or any job in jobs {
+          is_matched(job, rules[tried])
             and not has_other_rule(job, rules, tried, candidates, staying)
         })
     }
 
-    is_redundant = not marks[at]
-      and groups[at].all(job => staying.any(later => matches(rules[later], jobs[job])))
+    is_redundant = not rules[at].is_marked
+      and groups[at].all(job => staying.any(later => matches(ordered[later], jobs[job])))
+    prove is_redundant
+      == (not rules[at].is_marked and every job in groups[at] {
+        any later in staying { is_matched(jobs[job], rules[later]) }
+      })
+
     if not is_redundant { staying.insert(0, at) }
   }
 
@@ -162,7 +149,7 @@ fn staying_rules(rules: [Rule], marks: [Bool], candidates: [Size], jobs: [Job]) 
 
 spec fn is_first_rule(job: [Int], rules: [Rule], at: Int, candidates: [Int]) -> Bool {
   candidates.has(at) and every other, rule in rules {
-    if other <= at and candidates.has(other) { meets_all(job, rule) == (other == at) }
+    if other <= at and candidates.has(other) { is_matched(job, rule) == (other == at) }
   }
 }
 
@@ -177,11 +164,17 @@ fn jobs_by_first_rule(rules: [Rule], candidates: [Size], jobs: [Job]) -> List<Li
     }
   }
 
+  ordered = in_axis_order(rules)
   var groups = List.filled(rules.size, List<Size>())
   for position, job in jobs {
     invariant groups.size == rules.size
+    invariant every at, group in groups {
+      every done: Size {
+        group.has(done) == (done < position and is_first_rule(jobs[done], rules, at, candidates))
+      }
+    }
 
-    if candidates.first_where(at => matches(rules[at], job)) is some(first) {
+    if candidates.first_where(at => matches(ordered[at], job)) is some(first) {
       groups[first].push(position)
     }
   }
