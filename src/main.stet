@@ -3,8 +3,8 @@ import file_changes
 import io
 import system
 import user
-import ./backup { Backup }
 import ./draft
+import ./edit_copy { EditCopy }
 import ./exclusions { Rule }
 import ./matrix { Job, Matrix, has_no_repeats, is_job }
 import ./matrix_file { MatrixFile }
@@ -71,13 +71,13 @@ claim before session.save(_, _, file, lines) {
   every line in lines { rule_list.is_valid(file.axes, line) }
 }
 
-// Apart from the editor's own file and the backup of the edit, nothing else is written.
+// Apart from the editor's own file and the edit's copy, nothing else is written.
 claim never uses files except [
   files.read,
   user.any_editor,
   session.save,
-  Backup.keep,
-  Backup.discard,
+  EditCopy.write,
+  EditCopy.discard,
 ]
 
 // Opens a test matrix's exclusions in your editor, reports on them, and saves them if you accept.

@@ -3,8 +3,8 @@ import exec
 import file_changes { Snapshot }
 import io
 import user
-import ./backup { Backup }
 import ./draft
+import ./edit_copy { EditCopy }
 import ./exclusions { Rule }
 import ./matrix { Axis, Matrix, is_unambiguous }
 import ./matrix_file { MatrixFile }
@@ -62,7 +62,7 @@ pub fn run(path: Path, snapshot: Snapshot, file: MatrixFile) -> Outcome {
   outcome
 }
 
-// The backup has them too, unless it was the backup that failed.
+// The edit's copy has them too, unless it was the copy that failed.
 fn hand_back_edits(file: MatrixFile, lines: [Text]) {
   if lines != file.exclusions {
     io.print_error("Your edited exclusions were:\n{lines.join("\n")}")
@@ -79,7 +79,7 @@ fn edit_and_save(
   // An edit is on the disk before it's reported on, so no way of stopping the run can lose it.
   claim before review_and_ask(_, reviewed, _) {
     reviewed == file.exclusions
-      or (last io.save_private(_, kept) returned _ and kept == as_output(reviewed))
+      or (last io.save_private(_, written) returned _ and written == as_output(reviewed))
   }
 
   // If a deletion was asked for, it has left exactly the same jobs, and every unmarked rule
@@ -93,12 +93,12 @@ fn edit_and_save(
     }
   }
 
-  claim before Backup.discard(_) { save returned _ }
+  claim before EditCopy.discard(_) { save returned _ }
 
   // This comes before any editing, so that a matrix too large for memory costs nobody their work.
   matrix = Matrix.new(file.axes)
 
-  backup = Backup.new()
+  edit_copy = EditCopy.new()
   var findings = Findings { lines: [] }, choice = Choice.edit_again
   loop {
     // The choice is the answer to the last report, which was on these lines.
@@ -139,14 +139,14 @@ fn edit_and_save(
     match choice {
       :edit_again => {
         lines = open_editor(matrix.axes, lines, findings.lines)
-        if lines != file.exclusions { backup.keep(lines) }
+        if lines != file.exclusions { edit_copy.write(lines) }
       }
       :delete => {
         proof needless.deleting_is_safe(matrix.axes, lines, findings.needless)
 
         // Even if this leaves the file's own lines, the copy shouldn't have the deleted rules.
         lines = needless.delete(lines, findings.needless)
-        backup.keep(lines)
+        edit_copy.write(lines)
       }
       :accept => break
       :quit => return :not_accepted
@@ -157,7 +157,7 @@ fn edit_and_save(
 
   // Even unchanged rules are saved, since an earlier run's save may not have reached the disk.
   save(path, snapshot, file, lines)
-  backup.discard()
+  edit_copy.discard()
   :saved
 }
 

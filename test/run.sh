@@ -26,17 +26,17 @@ cp original matrix
 
 # Quitting leaves the edit in the file that was named, which only its owner can read.
 expect_exit 1 'echo arch=x64 >>' quit
-backup=$(sed -n 's/.*your edit is kept in //p' err)
-printf 'os=macos\narch=x64\n' | diff - "$backup"
-ls -l "$backup" | grep -q '^-rw-------'
+copy=$(sed -n 's/.*your edit is kept in //p' err)
+printf 'os=macos\narch=x64\n' | diff - "$copy"
+ls -l "$copy" | grep -q '^-rw-------'
 
 # Later runs leave that copy alone, whether they save or quit.
 expect_exit 0 'echo os=linux >>' accept
-[ "$(ls -A drafts)" = "${backup##*/}" ]
+[ "$(ls -A drafts)" = "${copy##*/}" ]
 cp original matrix
 expect_exit 1 'echo os=linux >>' quit
 printf 'os=macos\nos=linux\n' | diff - "$(sed -n 's/.*your edit is kept in //p' err)"
-printf 'os=macos\narch=x64\n' | diff - "$backup"
+printf 'os=macos\narch=x64\n' | diff - "$copy"
 
 # An editor that fails saves nothing, and one that had saved a draft doesn't lose it.
 expect_exit 2 false accept

@@ -3,18 +3,19 @@ import codec
 import io
 
 // It names its own file, so that a caller can't point it at the matrix.
-pub type Backup { path: Path }
+pub type EditCopy { path: Path }
 
 // The name is random, since other runs and other users share the folder. No file is made yet.
-pub fn Backup.new() -> Backup {
-  Backup { path: "{io.temp_folder()}/exclusions-{codec.hex(Random.bytes(8))}.txt" }
+pub fn EditCopy.new() -> EditCopy {
+  EditCopy { path: "{io.temp_folder()}/exclusions-{codec.hex(Random.bytes(8))}.txt" }
 }
 
-pub fn Backup.keep(self, lines: [Text]) {
+pub fn EditCopy.write(self, lines: [Text]) {
   claim never uses files except [io.save_private]
   claim before io.save_private(path, _) { path == @path }
   claim if succeeds {
-    last io.save_private(_, kept) returned _ and kept == lines.flat_map(line => "{line}\n".bytes)
+    last io.save_private(_, written) returned _
+      and written == lines.flat_map(line => "{line}\n".bytes)
   }
 
   var text = ""
@@ -24,7 +25,7 @@ pub fn Backup.keep(self, lines: [Text]) {
 }
 
 // The matrix has been saved by now, so a copy that can't be removed isn't a failure.
-pub fn Backup.discard(self) {
+pub fn EditCopy.discard(self) {
   claim never uses files except [io.remove]
   claim before io.remove(path, _) { path == @path }
 
