@@ -30,13 +30,14 @@ fn header(axes: [Axis], marker: Str) -> List<Text> {
 // The header has as many lines whatever the marker is.
 pub fn first_exclusion_line(axes: [Axis]) -> Int { header(axes, "").size + 1 }
 
-// The findings go last, so that they don't move the lines whose numbers they give.
-pub fn compose(axes: [Axis], exclusions: [Text], findings: [Text]) -> Text {
+// The feedback is the last findings or rejections. It goes last, so that it doesn't move the lines
+// whose numbers it gives.
+pub fn compose(axes: [Axis], exclusions: [Text], feedback: [Text]) -> Text {
   marker = marker_for(exclusions)
   var text = ""
   for line in header(axes, marker) { text.add(own_line(marker, line)) }
   for line in exclusions { text.add(ended(line)) }
-  for line in findings { text.add(own_line(marker, line)) }
+  for line in feedback { text.add(own_line(marker, line)) }
   text
 }
 

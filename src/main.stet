@@ -17,7 +17,7 @@ import ./syntax
 
 // The matrix is saved only if the last answer was to accept these very lines, with its own axes.
 claim before session.save(_, _, file, lines) {
-  last session.review_and_ask(expanded, reviewed, _) returned :accept
+  last session.review_and_ask(expanded, reviewed) returned :accept
     and reviewed == lines
     and expanded.axes == file.axes
 }

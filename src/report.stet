@@ -47,7 +47,7 @@ fn explain(fault: Fault) -> Text {
 }
 
 // The report from "Dead rules" on, and the positions of the lines that it calls needless.
-pub data Findings { lines: List<Text>, needless: List<Size> = [] }
+pub data Findings { lines: List<Text>, needless: List<Size> }
 
 // The lines that it names can all go at once, and there are none exactly when every unmarked rule
 // matters.

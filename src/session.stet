@@ -10,7 +10,7 @@ import ./matrix { Axis, Matrix, is_unambiguous }
 import ./matrix_file { MatrixFile }
 import ./needless
 import ./question { Choice }
-import ./report { Findings, Listing }
+import ./report { Listing, Report }
 import ./rule_list
 
 pub type Outcome = saved | not_accepted
@@ -33,6 +33,19 @@ fn ending(status: exec.ExitStatus) -> Text {
   }
 }
 
+// An answer to the question, with what it takes to carry it out. The feedback is the findings or
+// the rejections, which the editor shows below the rules.
+type Answer = accept | edit_again(feedback: List<Text>) | delete(places: List<Size>) | quit
+
+spec fn is_choice(answer: Answer, choice: Choice) -> Bool {
+  match answer {
+    :accept => choice is :accept
+    :edit_again(_) => choice is :edit_again
+    :delete(_) => choice is :delete
+    :quit => choice is :quit
+  }
+}
+
 // `snapshot` has the bytes that `file` was read from.
 pub fn run(path: Path, snapshot: Snapshot, file: MatrixFile) -> Outcome {
   claim if succeeds { (result is :saved) == (save returned _) }
@@ -40,13 +53,9 @@ pub fn run(path: Path, snapshot: Snapshot, file: MatrixFile) -> Outcome {
   // The editor is given the file's lines, and after that the last edit, which may be a deletion.
   claim before open_editor(_, shown, _) {
     if open_editor called {
-      last review_and_ask(_, reviewed, _) returned :edit_again
+      last review_and_ask(_, reviewed) returned :edit_again(_)
         and reviewed == shown
-        and last open_editor returned previous
-        and (previous == shown
-          or last needless.delete(longer, _) returned shorter
-            and longer == previous
-            and shorter == shown)
+        and are_latest_edit(shown)
     } else {
       shown == file.exclusions
     }
@@ -69,6 +78,39 @@ fn hand_back_edits(file: MatrixFile, lines: [Text]) {
   }
 }
 
+// The editor's draft was saved, and all of the maintainer's lines were taken from it.
+spec fn has_read_the_draft() -> Bool {
+  last user.any_editor returned :saved(edited)
+    and last open_editor(_, shown, _) returned closed
+    and closed == draft.exclusions_in(edited, shown)
+}
+
+spec fn are_from_editor(lines: [Text]) -> Bool {
+  last open_editor returned closed and closed == lines
+}
+
+// They're the lines that the editor was last closed with, or what a deletion left of those.
+spec fn are_latest_edit(lines: [Text]) -> Bool {
+  are_from_editor(lines)
+    or (last needless.delete(longer, _) returned shorter
+      and are_from_editor(longer)
+      and shorter == lines)
+}
+
+// They're in the file, or else in the edit's copy.
+spec fn are_on_disk(file: MatrixFile, lines: [Text]) -> Bool {
+  lines == file.exclusions
+    or (last io.save_private(_, written) returned _ and written == as_output(lines))
+}
+
+// The last deletion left these lines. They remove the same jobs, and every unmarked rule matters.
+spec fn follow_a_safe_deletion(axes: [Axis], lines: [Text]) -> Bool {
+  last needless.delete(longer, _) returned shorter
+    and shorter == lines
+    and needless.remove_the_same_jobs(axes, longer, shorter)
+    and needless.unmarked_rules_matter(axes, shorter)
+}
+
 // However it ends, `lines` has the latest edit.
 fn edit_and_save(
   path: Path,
@@ -77,20 +119,9 @@ fn edit_and_save(
   edit lines: List<Text>,
 ) -> Outcome {
   // An edit is on the disk before it's reported on, so no way of stopping the run can lose it.
-  claim before review_and_ask(_, reviewed, _) {
-    reviewed == file.exclusions
-      or (last io.save_private(_, written) returned _ and written == as_output(reviewed))
-  }
-
-  // If a deletion was asked for, it has left exactly the same jobs, and every unmarked rule
-  // matters.
-  claim before review_and_ask(_, reviewed, _) {
-    if last question.ask returned :delete {
-      last needless.delete(longer, _) returned shorter
-        and shorter == reviewed
-        and needless.remove_the_same_jobs(file.axes, longer, shorter)
-        and needless.unmarked_rules_matter(file.axes, shorter)
-    }
+  claim before review_and_ask(_, reviewed) { are_on_disk(file, reviewed) }
+  claim before review_and_ask(_, reviewed) {
+    if last question.ask returned :delete { follow_a_safe_deletion(file.axes, reviewed) }
   }
 
   claim before EditCopy.discard(_) { save returned _ }
@@ -99,60 +130,26 @@ fn edit_and_save(
   matrix = Matrix.new(file.axes)
 
   edit_copy = EditCopy.new()
-  var findings = Findings { lines: [] }, choice = Choice.edit_again
+  edit_in_editor(file, [], edit_copy, edit lines)
   loop {
-    // The choice is the answer to the last report, which was on these lines.
-    invariant if open_editor called {
-      last review_and_ask(expanded, reviewed, _) returned answer
-        and answer == choice
-        and reviewed == lines
-        and expanded.axes == file.axes
-        and last question.ask returned asked
-        and asked == choice
-    } else {
-      choice is :edit_again and lines == old lines and question.ask never called
-    }
+    invariant has_read_the_draft() and are_latest_edit(lines) and are_on_disk(file, lines)
+    invariant if last question.ask returned :delete { follow_a_safe_deletion(file.axes, lines) }
 
-    // Until there's been a deletion, they're as the editor left them.
-    invariant if open_editor called {
-      last user.any_editor returned :saved(edited)
-        and last open_editor(_, shown, _) returned closed
-        and closed == draft.exclusions_in(edited, shown)
-        and (lines == closed
-          or (choice is not :delete
-            and last needless.delete(longer, _) returned shorter
-            and longer == closed
-            and shorter == lines))
-    }
+    // A deletion leaves nothing more to delete, so one never follows another.
+    invariant are_from_editor(lines) or needless.unmarked_rules_matter(file.axes, lines)
 
-    invariant if choice is :accept {
-      every line in lines { rule_list.is_valid(file.axes, line) }
-    }
-
-    invariant if choice is :delete {
-      needless.can_go(matrix.axes, lines, findings.needless)
-        and last report.review(_, listing, _) returned reviewed
-        and listing.lines == lines
-        and reviewed.findings.needless == findings.needless
-    }
-
-    match choice {
-      :edit_again => {
-        lines = open_editor(matrix.axes, lines, findings.lines)
-        if lines != file.exclusions { edit_copy.write(lines) }
-      }
-      :delete => {
-        proof needless.deleting_is_safe(matrix.axes, lines, findings.needless)
+    match review_and_ask(matrix, lines) {
+      :edit_again(feedback) => edit_in_editor(file, feedback, edit_copy, edit lines)
+      :delete(places) => {
+        proof needless.deleting_is_safe(file.axes, lines, places)
 
         // Even if this leaves the file's own lines, the copy shouldn't have the deleted rules.
-        lines = needless.delete(lines, findings.needless)
+        lines = needless.delete(lines, places)
         edit_copy.write(lines)
       }
       :accept => break
       :quit => return :not_accepted
     }
-
-    choice = review_and_ask(matrix, lines, edit findings)
   }
 
   // Even unchanged rules are saved, since an earlier run's save may not have reached the disk.
@@ -161,9 +158,14 @@ fn edit_and_save(
   :saved
 }
 
+fn edit_in_editor(file: MatrixFile, feedback: [Text], edit_copy: EditCopy, edit lines: List<Text>) {
+  lines = open_editor(file.axes, lines, feedback)
+  if lines != file.exclusions { edit_copy.write(lines) }
+}
+
 // Returns the exclusions as the maintainer left them.
-fn open_editor(axes: [Axis], shown: [Text], findings: [Text]) -> List<Text> {
-  text = draft.compose(axes, shown, findings)
+fn open_editor(axes: [Axis], shown: [Text], feedback: [Text]) -> List<Text> {
+  text = draft.compose(axes, shown, feedback)
   match user.any_editor(text, io.temp_folder(), ".conf") {
     :saved(edited) => draft.exclusions_in(edited, shown)
     :no_editor => fail EditorError.not_set
@@ -180,8 +182,14 @@ spec fn has_printed_report(matrix: Matrix, lines: [Text], rules: [Rule]) -> Bool
     and io.with_stdout never failed
 }
 
-// Leaves in `findings` what the editor should show if it's reopened, and what a deletion takes out.
-fn review_and_ask(matrix: Matrix, lines: [Text], edit findings: Findings) -> Choice {
+// The last report was on these lines, and called just those at `places` needless.
+spec fn were_called_needless(lines: [Text], places: [Size]) -> Bool {
+  last report.review(_, listing, _) returned reviewed
+    and listing.lines == lines
+    and reviewed.findings.needless == places
+}
+
+fn review_and_ask(matrix: Matrix, lines: [Text]) -> Answer {
   proved require is_unambiguous(matrix.axes)
 
   // Accepting is offered only below the report, and whenever the rules can be read.
@@ -202,32 +210,46 @@ fn review_and_ask(matrix: Matrix, lines: [Text], edit findings: Findings) -> Cho
     }
   }
 
-  claim if succeeds { last question.ask returned answer and answer == result }
+  claim if succeeds {
+    last question.ask returned choice and is_choice(result, choice)
+  }
+
   claim if succeeds and result is :accept {
     every line in lines { rule_list.is_valid(matrix.axes, line) }
   }
 
-  claim if succeeds and result is :delete {
-    needless.can_go(matrix.axes, lines, findings.needless)
+  claim if succeeds and result is :delete(places) {
+    were_called_needless(lines, places)
+      and needless.can_go(matrix.axes, lines, places)
       and not needless.unmarked_rules_matter(matrix.axes, lines)
-      and last report.review(_, listed, _) returned made
-      and listed.lines == lines
-      and made.findings.needless == findings.needless
   }
 
   listing = Listing { lines, first_line: draft.first_exclusion_line(matrix.axes) }
   rules = rule_list.read(matrix.axes, lines) catch rejected {
-    findings = Findings { lines: report.rejections(listing, rejected) }
-    print_lines(findings.lines)
-    return question.ask([:edit_again, :quit])
+    rejections = report.rejections(listing, rejected)
+    print_lines(rejections)
+    return if question.ask([:edit_again, :quit]) is :edit_again {
+      :edit_again(rejections)
+    } else {
+      :quit
+    }
   }
 
-  reviewed = report.review(matrix, listing, rules)
-  findings = reviewed.findings
-  print_lines(reviewed.removed_jobs)
+  Report { removed_jobs, findings } = report.review(matrix, listing, rules)
+  print_lines(removed_jobs)
   print_lines(findings.lines)
-  if findings.needless.is_empty() { return question.ask([:accept, :edit_again, :quit]) }
-  question.ask([:accept, :edit_again, :delete, :quit])
+  choice = if findings.needless.is_empty() {
+    question.ask([:accept, :edit_again, :quit])
+  } else {
+    question.ask([:accept, :edit_again, :delete, :quit])
+  }
+
+  match choice {
+    :accept => :accept
+    :edit_again => :edit_again(findings.lines)
+    :delete => :delete(findings.needless)
+    :quit => :quit
+  }
 }
 
 fn save(path: Path, snapshot: Snapshot, file: MatrixFile, lines: [Text]) {
