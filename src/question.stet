@@ -56,9 +56,13 @@ fn from_plain_lines(choices: [Choice]) -> Size? {
   }
 }
 
+// How long the read has to stop after Ctrl-C, before the signal ends the program. It stops at once,
+// so this only has to be ample on a busy machine. It's no limit on the time taken to answer.
+const interrupt_grace = 5s
+
 // It's none at Ctrl-C or the end of the input.
 fn read_answer() -> List<u8>? {
-  (line, signal) = sockets.until_signal([:int], 5s, () => {
+  (line, signal) = sockets.until_signal([:int], interrupt_grace, () => {
     io.read_stdin_line(system.no_limit) catch io.Error { reason: :canceled, .. } { none }
   })
 

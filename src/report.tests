@@ -134,6 +134,7 @@ test "the report agrees with the model when some overlapping rules are marked" (
   expect_model_report(shape, model.write_out(shape, model.commented_lines(pairs)))
 }
 
+// A file with such an axis is refused, but a Matrix can have one, and `review` takes any Matrix.
 test "the report agrees with the model when an axis has no values" (
   shape: Shape,
   lines: List<Line>,

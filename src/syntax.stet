@@ -25,7 +25,7 @@ pub fn without_comment(line: Str) -> Str {
   line[..comment_start(line)].trim()
 }
 
-fn has_comment(line: Str) -> Bool { without_comment(line) != line.trim() }
+fn has_comment(line: Str) -> Bool { comment_start(line) < line.size }
 
 // Whether the line's comment is `keep` or begins with `keep:`, which marks any rule on that line.
 pub fn has_mark(line: Str) -> Bool {

@@ -1,6 +1,7 @@
 #!/bin/sh
 # Reviews a matrix of a million jobs, with 201 rules, then a list of 10,000 rules, and then a
-# million jobs with 200 rules that overlap heavily, with and without marks.
+# million jobs with 200 rules that overlap heavily, with and without marks. Last, it checks the
+# limit on jobs: exactly 2,000,000 are good, and more are refused at once.
 set -eu
 digits='0 1 2 3 4 5 6 7 8 9'
 

@@ -15,6 +15,7 @@ test "a rule that repeats a condition isn't dead, but one for a value that isn't
   expect verdicts(two_by_two(), [[linux, x64, linux], [absent]]) == [:stays, :dead]
 }
 
+// A file with such an axis is refused, but a Matrix can have one, and `judge` takes any Matrix.
 test "every rule is dead if an axis has no values" {
   empty = Matrix.new([Axis { name: "os", values: ["linux"] }, Axis { name: "gpu", values: [] }])
   expect verdicts(empty, [[linux], [linux]]) == [:dead, :dead]
