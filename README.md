@@ -1,33 +1,22 @@
 # Exclusion Rule Editor
 
-Opens a test matrix's exclusion rules in your editor, below a list of its axes. When the editor
-closes, it reports the jobs that the rules remove, and the *needless* rules: dead ones, which match
-no job, those that a broader rule already covers, and those that other rules make redundant. You
-then accept, edit again, delete the needless rules or quit. Only accepting saves. A rule that you
-mark with `# keep` is never needless.
+A *test matrix* lists the things that a team's tests have to cover, such as operating systems and
+runtime versions. Each of those is an *axis*, and each way of picking one value from every axis is a
+*job*. An *exclusion rule*, such as `os=windows, arch=arm64`, removes the jobs that you don't want.
+
+Those rules pile up, and nobody knows which ones still matter. This program opens them in your
+editor. When you close it, the program reports the jobs that they remove and the rules that you
+could do without. Your file is saved only if you accept.
+
+## Editing the rules
+Build the program, and run it on a copy of the example. It opens the editor that $VISUAL names, or
+else $EDITOR, so one of those has to be set.
 
     stet build -o tmp/exclusions
-    tmp/exclusions example.matrix           # edit in $VISUAL, or else $EDITOR
-    tmp/exclusions example.matrix --jobs    # print the jobs that remain, and edit nothing
-    tmp/exclusions example.matrix --check   # fail if any rule is needless, and edit nothing
+    cp example.matrix tmp/my.matrix
+    tmp/exclusions tmp/my.matrix
 
-It exits with 0 if it saved, printed the jobs or passed the check. It exits with 1 if you quit, if
-`--check` found a needless rule, or if either option met a rejected rule, and with 2 for any other
-trouble, such as giving both options.
-
-Keys that you press before a menu appears are ignored, apart from Ctrl-C, which ends the run. That
-goes by when the menu is sent to your terminal, which over a slow connection is before you see it.
-At the menu, Esc quits, even if a letter follows at once.
-
-Until an edit is saved, a copy of it is kept in `exclusions-….txt`, in $TMPDIR or else /tmp. If you
-quit, press Ctrl-C or lose the terminal, it's still there. No other run changes or removes it.
-
-The matrix can be named through a symbolic link or a linked folder, and a save goes to the link's
-target. But if $TMPDIR is set, a link inside that folder can't lead out of it: you get "access is
-denied" and exit code 2. Name the target instead, as in `tmp/exclusions "$(realpath m)"`.
-
-## The matrix file
-This is example.matrix:
+The file has three axes, which make twelve jobs, and then three rules:
 
     os: linux, macos, windows
     node: 20, 22
@@ -38,11 +27,17 @@ This is example.matrix:
     os=windows, arch=arm64, node=20
     os=macos, os=windows
 
-Each line above `[exclude]` is an axis and its values. Each line below is a rule, which removes the
-jobs that meet all of its conditions. A `#` at the start of a line, or after a space, begins a
-comment. The report on that file, with the editor's line numbers, is:
+The editor shows those rules below a list of the axes. Add this line at the end, and then save and
+close the editor:
 
-    Removed jobs: 2
+    os=macos, node=20
+
+The program says where it's keeping a copy of your edit. Then it prints a report, with the editor's
+line numbers, and asks what to do:
+
+    Removed jobs: 4
+      os=macos, node=20, arch=x64
+      os=macos, node=20, arch=arm64
       os=windows, node=20, arch=arm64
       os=windows, node=22, arch=arm64
     Dead rules: 1
@@ -51,7 +46,59 @@ comment. The report on that file, with the editor's line numbers, is:
       line 10: os=windows, arch=arm64, node=20
         covered by line 9: os=windows, arch=arm64
     Redundant rules: 0
-    Remaining jobs: 10 of 12
+    Remaining jobs: 8 of 12
+    What next?
+    > Accept and save
+      Edit again
+      Delete the needless rules
+      Quit without saving
+
+Press `d` and Enter to delete the rules on lines 10 and 11. A new report shows that the same four
+jobs are removed. Press Enter to accept it. The program prints `Saved.`, and the file now ends with:
+
+    [exclude]
+    os=windows, arch=arm64  # no runners
+    os=macos, node=20
+
+"Edit again" would have reopened your edit, with the report from `Dead rules` on below it.
+
+There are also two options, which edit nothing:
+
+    tmp/exclusions tmp/my.matrix --jobs    # print the jobs that remain, for a CI script to run
+    tmp/exclusions tmp/my.matrix --check   # fail if any rule is needless
+
+## What the report means
+- A *dead* rule matches no job, because it asks for two values of one axis.
+- A *covered* rule has all the conditions of another rule, which already removes its jobs.
+- A *redundant* rule isn't covered, but the other rules remove all of its jobs between them.
+- A rule of any of those kinds is *needless*, unless you've *marked* it with the comment `# keep`.
+  Needless rules are only advice, and can be accepted.
+- A *rejected* rule is malformed, or names an axis or a value that the matrix doesn't have, such as
+  one that has been taken out. Until you fix or delete it, the report has only the rejections, and
+  you can't accept.
+
+## What you can rely on
+The compiler proves these for any file that isn't refused, and any edit:
+- The jobs that remain are exactly those that no rule matches.
+- A rule is called dead exactly when it matches no job. It's called covered only by a rule that asks
+  for no more, and matches all of its jobs.
+- Deleting the needless rules leaves exactly the same jobs, and never takes out a marked rule.
+- Your file is saved only if your last answer was to accept, and with the rules that were reported
+  on. That your keys pick the right answer is only tested.
+- A rule with an unknown axis or value is never saved. That's checked after every edit, and the
+  proof is that no save gets around the check.
+
+It isn't proved that a good file opens, that a run finishes or has enough memory, or that accepting
+does lead to a save. The options, the exit codes, the report's line numbers and what a crash does to
+a save are only tested. The last two sections give all that's proved and all that's only tested.
+
+## The matrix file
+The file is always in the format above, and the program doesn't read any CI system's own file. Each
+line above `[exclude]` is an axis and its values. Each line below is a rule, which removes the jobs
+that meet all of its conditions. The rules may remove every job. A `#` at the start of a line, or
+after a space, begins a comment.
+
+A file is refused if it has no axes, if it lists an axis twice, or if an axis lists a value twice.
 
 Every axis needs a value, or the file is refused. `color: #fff, #000` has none, since all that
 follows its colon is a comment. If a value begins with `#`, put no space before it:
@@ -62,11 +109,8 @@ The file is also refused if an axis's first value begins with `[` and its last e
 YAML's `os: [ubuntu, windows]` or `node: [20]`. Leave out the `[` and `]`. Other brackets are part
 of a value, as in `pkg: app[gpu], app[cpu]`.
 
-The whole matrix is expanded in memory, so a file is refused if its full product has more than
-2,000,000 jobs, however many the rules would remove. With a million jobs and 200 rules, a report or
-a check takes a second or two, even if the rules overlap heavily. That needs about 250 MB with six
-axes, and 800 MB with twenty, and each further axis needs more, even if it has one value. The time
-grows with the jobs times the rules, so 10,000 rules take about half a minute.
+The whole matrix is expanded in memory, so a file is refused if its *full product*, which is all of
+its jobs before the rules remove any, has more than 2,000,000 jobs.
 
 ## Redundant rules
 With the dead and covered rules set aside, the rest are tried from the last line up. An unmarked
@@ -82,7 +126,6 @@ then it's set aside too. Here the two rules above the last remove all of its job
     os=macos, node=20  # old
 
 The report lists it with the lines of all the rules that stay and share a job with it, as below.
-Needless rules are only advice, and can be accepted.
 
 ## Checking in CI
 `--check` prints the report from `Dead rules` on, with the file's own line numbers. It opens no
@@ -96,13 +139,10 @@ editor, reads no answer and writes no file. On the file above, it prints this an
     Remaining jobs: 4 of 8
 
 ## Deleting the needless rules
-When a report lists a needless rule, the question has one more choice. With no terminal, it's:
-
-    What next? [a] Accept and save  [e] Edit again  [d] Delete the needless rules  [q] Quit without saving
-
-`d` deletes just those rules' lines, with any comment on them, and a new report follows. That counts
-as an edit, so nothing is saved until you accept. On the file above, `d` and then `a` take out the
-last line, and the same four jobs are removed.
+Deleting is offered only when a report lists a needless rule. It takes out just those rules' lines,
+with any comment on them, and a new report follows. That counts as an edit, so nothing is saved
+until you accept. On the file above, deleting and then accepting take out the last line, and the
+same four jobs are removed.
 
 ## Marking a rule to keep
 A rule is *marked* if the comment on its line is `keep`, or begins with `keep:`. Spaces around the
@@ -121,7 +161,38 @@ rules are judged with every marked rule as one that stays, so it can be named in
 A mark doesn't hide a mistake. A marked rule that matches no job is still listed as dead, though it
 isn't deleted and doesn't fail `--check`. One that names an unknown axis or value is still rejected.
 
-## What's proved
+## Answering the question
+Keys that you press before a menu appears are ignored, apart from Ctrl-C, which ends the run. That
+goes by when the menu is sent to your terminal, which over a slow connection is before you see it.
+At the menu, Esc quits, even if a letter follows at once.
+
+With no terminal, the answer is read from a line of standard input, and the question is:
+
+    What next? [a] Accept and save  [e] Edit again  [d] Delete the needless rules  [q] Quit without saving
+
+## Copies and links
+Until an edit is saved, a copy of it is kept in `exclusions-….txt`, in $TMPDIR or else /tmp. If you
+quit, press Ctrl-C or lose the terminal, it's still there. No other run changes or removes it.
+
+The matrix can be named through a symbolic link or a linked folder, and a save goes to the link's
+target. But if $TMPDIR is set, a link inside that folder can't lead out of it: you get "access is
+denied" and exit code 2. Name the target instead, as in `tmp/exclusions "$(realpath m)"`.
+
+## Exit codes
+The program exits with 0 if it saved, printed the jobs or passed the check. It exits with 1 if you
+quit, if `--check` found a needless rule, or if either option met a rejected rule. It exits with 2
+for any other trouble, such as a file that's refused, or giving both options.
+
+## Time and memory
+With a million jobs and 200 rules, a report or a check takes a second or two, even if the rules
+overlap heavily. That needs about 250 MB with six axes, and 800 MB with twenty, and each further
+axis needs more, even if it has one value.
+
+The time grows with the jobs times the rules, so 10,000 rules on a million jobs take about half a
+minute. It also grows with the square of the rules, since each is compared with every other. So
+30,000 rules take 6 to 8 seconds, even on just 100 jobs.
+
+## What's proved, in full
 These hold for any file that isn't refused, and any edit. They don't say that a good file can be
 opened, or that a run finishes or has enough memory. They also stop short of the command line: that
 each option does its own job, prints nothing more and exits with the right code is only tested.

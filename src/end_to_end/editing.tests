@@ -1,6 +1,43 @@
 // What the editor shows, and what comes back from it.
 import server/scenarios { CommandResult, read_file, run_command, write_file }
-import ../main { long_question, original, shown, temp_files, two_axis_head, will_type, with_tool }
+import ../main {
+  long_question, original, shown, start_until_asked, temp_files, two_axis_head, will_type,
+  with_tool,
+}
+
+const example: [u8] = embed "../../example.matrix"
+
+test "the example in README.md runs as it's shown" with scenarios {
+  with_tool(() => {
+    write_file("matrix", example)
+    needed = "os=windows, arch=arm64  # no runners\n"
+    will_type([
+      "{needed}os=windows, arch=arm64, node=20\nos=macos, os=windows\nos=macos, node=20\n",
+    ])
+    process = start_until_asked()
+    expect process.terminal_output().replace("\r\n", "\n").contains("""
+      Removed jobs: 4
+        os=macos, node=20, arch=x64
+        os=macos, node=20, arch=arm64
+        os=windows, node=20, arch=arm64
+        os=windows, node=22, arch=arm64
+      Dead rules: 1
+        line 11: os=macos, os=windows
+      Covered rules: 1
+        line 10: os=windows, arch=arm64, node=20
+          covered by line 9: os=windows, arch=arm64
+      Redundant rules: 0
+      Remaining jobs: 8 of 12
+      """)
+
+    process.type_text("d\r")
+    expect process.wait_for_exit(1m) is none
+    process.type_text("\r")
+    expect process.wait_for_exit(5s) == 0
+    expect read_file("matrix")
+      == "os: linux, macos, windows\nnode: 20, 22\narch: x64, arm64\n\n[exclude]\n{needed}os=macos, node=20\n"
+  })
+}
 
 test "the editor shows the axes above the rules, and accepting saves the edit" with scenarios {
   with_tool(() => {
