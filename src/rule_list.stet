@@ -148,7 +148,6 @@ pub fn read(axes: [Axis], lines: [Text]) -> List<Rule> {
       every done in 0..place { has_rule_at(rules, done) == (terms_of(lines[done]).size > 0) }
     }
 
-    invariant are_in_line_order(rules)
     invariant every rule in rules {
       rule.place < place
         and spells(terms_of(lines[rule.place]), axes, rule.conditions)

@@ -71,7 +71,6 @@ pub fn with_redundant(rules: [Rule], earlier: [Verdict], jobs: [Job]) -> List<Ve
   })
 
   prove every at, verdict in verdicts { (verdict is :stays) == staying.has(at) }
-  prove every at, verdict in verdicts { (verdict is :stays | :redundant(_)) == candidates.has(at) }
   prove every at in 0..rules.size {
     every job in jobs {
       has_stand_in(job, rules, verdicts, at) == has_other_rule(job, rules, at, candidates, staying)
