@@ -1,5 +1,5 @@
 // Finds the rules that one broader rule covers.
-import ../exclusions { Rule }
+import ../exclusions { Condition, Rule }
 
 pub spec fn is_subset(fewer: Rule, more: Rule) -> Bool {
   every condition in fewer.conditions { more.conditions.has(condition) }
@@ -16,10 +16,10 @@ pub spec fn covers(rules: [Rule], broad: Int, narrow: Int) -> Bool {
       or (rules[broad].is_marked == rules[narrow].is_marked and broad < narrow))
 }
 
-fn has_all(more: Rule, fewer: Rule) -> Bool {
-  claim result == is_subset(fewer, more)
+fn has_all(more: [Condition], fewer: [Condition]) -> Bool {
+  claim result == every condition in fewer { more.has(condition) }
 
-  fewer.conditions.all(condition => more.conditions.has(condition))
+  fewer.all(condition => more.has(condition))
 }
 
 // Finds a rule that covers this one and that nothing covers in turn, so that the report never
@@ -29,18 +29,24 @@ pub fn broadest_cover(rules: [Rule], narrow: Size) -> Size? {
   claim if result is some(broad) { covers(rules, broad, narrow) }
   claim every other in 0..rules.size { not covers(rules, other, result else narrow) }
 
-  var best = narrow
+  // This loop runs for every pair of rules. Holding the best one's conditions in `fewest`, and
+  // testing for an exact repeat before a subset, each make it a little faster.
+  var best = narrow, fewest: [Condition] = rules[narrow].conditions
   for at, rule in rules {
     // The best so far is the rule itself, until one is found that covers it.
     invariant best == narrow or (best < at and covers(rules, best, narrow))
+    invariant fewest == rules[best].conditions
 
     // Covering is transitive, so a rule that was passed over can't cover a later best, and one pass
     // is enough.
     invariant every other in 0..at { not covers(rules, other, best) }
 
-    if not has_all(rules[best], rule) { continue }
+    if not has_all(fewest, rule.conditions) { continue }
     wins_a_tie = (at < best or rule.is_marked) and not rules[best].is_marked
-    if wins_a_tie or not has_all(rule, rules[best]) { best = at }
+    if wins_a_tie or (rule.conditions != fewest and not has_all(rule.conditions, fewest)) {
+      best = at
+      fewest = rule.conditions
+    }
   }
 
   if best == narrow { none } else { best }
